@@ -1,0 +1,20 @@
+# Notes
+
+## Open questions about the spec
+- **What makes a result "unknown"?** A result from another computation can look just like one of
+  this computation's. The package is pure, and can't make up a unique id, so the caller names each
+  run, and a result under another name is refused. Two runs with one name can't be told apart.
+- **Is a scan inclusive or exclusive?** It's inclusive, with an optional start that counts as one
+  more value in front. A start of 0 over record sizes gives each record's offset, and then the end.
+- **Does an operation need an identity?** The spec says "any associative operation", so it doesn't.
+  A reduction of no values answers none.
+
+## Rules that must always hold
+1. I get the answer of one sequential pass, however the source was split and in whatever order the
+   jobs finished, even if my operation isn't commutative.
+2. Splitting never loses, repeats or reorders an item.
+3. A duplicate or unknown result is refused, and changes nothing.
+4. A job is released once, as soon as the results that it needs are in, and never before.
+5. I'm never left waiting: until there's an answer, there's a job to run.
+6. I never get an answer that leaves out a job.
+7. A scan costs me at most two passes over the source, and a few combinations for each piece.
