@@ -3,4 +3,4 @@
 
 pub module
 
-part sources
+part sources, splitting

@@ -1,7 +1,28 @@
-import splitjobs { Splittable }
+import splitjobs { Count, Splittable }
 
 pub fn listed<S: Splittable of Copy + Owned>(source: S) -> List<S.Item> {
   var visited = List<S.Item>()
   source.each(item => visited.push(item))
   visited
+}
+
+// A source that's as unhelpful as the trait allows. It misjudges its size, and each cut follows the
+// next entry of `cuts` and not the position that was asked for. A cut may leave either side empty.
+pub data Erratic { numbers: List<u8>, claimed_size: u8, cuts: List<u8?> }
+
+pub Erratic is Splittable {
+  Item = u8
+
+  fn size(self) -> Count { @claimed_size }
+
+  fn split_off(edit self, at: Count) -> Erratic? {
+    if not 0 < at < @claimed_size { panic("asked for a cut outside the source") }
+    cut = try try @cuts.pop()
+    numbers = @numbers.split_off(Int(cut) % (@numbers.size + 1))
+    Erratic { numbers, claimed_size: @claimed_size, cuts: @cuts }
+  }
+
+  fn each<E>(self, visit: fn(u8) fails E) fails E {
+    for number in @numbers { visit(number) }
+  }
 }
