@@ -1,0 +1,64 @@
+// Which jobs a run has, and which results each of them needs. A plan only deals in the numbers of
+// pieces and steps. It's fixed before any job runs, so the order in which jobs finish can't change
+// how values are grouped, even for floats.
+
+pub type Work =
+  | total(piece: Size)                // Combines the values of one piece.
+  | combine(left: Size, right: Size)  // Combines the totals of two earlier steps.
+
+// A step's result stands for the pieces from `start` up to `end`.
+pub data Step { work: Work, start: Size, end: Size }
+
+// The results of the last `answer_count` steps make up the answer.
+pub type Plan { pub readonly steps: List<Step>, pub readonly answer_count: Size }
+
+// The steps whose results this one needs.
+pub fn Step.inputs(self) -> List<Size> {
+  match @work {
+    :total(_) => []
+    :combine(left, right) => [left, right]
+  }
+}
+
+// Totals each piece, and then combines neighbors in rounds until one total is left.
+pub fn Plan.reduction(piece_count: Size) -> Plan {
+  require piece_count >= 1
+
+  var steps = List<Step>()
+  var row = add_totals(edit steps, piece_count)
+  while row.size > 1 {
+    var pairs = add_pairs(edit steps, row)
+    if row.size % 2 == 1 { pairs.push(row[row.size - 1]) }
+    row = pairs
+  }
+
+  Plan { steps, answer_count: 1 }
+}
+
+// Each function below adds steps, and returns their numbers. A *row* is a list of steps that cover
+// some pieces from the first one on, in order and with no gap.
+
+fn add_totals(edit steps: List<Step>, piece_count: Size) -> List<Size> {
+  var row = List<Size>()
+  for piece in 0..piece_count {
+    row.push(steps.size)
+    steps.push(Step { work: :total(piece), start: piece, end: piece + 1 })
+  }
+
+  row
+}
+
+// Combines a row's steps two by two, and leaves out an odd one at the end.
+fn add_pairs(edit steps: List<Step>, row: [Size]) -> List<Size> {
+  var pairs = List<Size>()
+  for at in 0..row.size / 2 {
+    pairs.push(add_combine(edit steps, row[2 * at], row[2 * at + 1]))
+  }
+
+  pairs
+}
+
+fn add_combine(edit steps: List<Step>, left: Size, right: Size) -> Size {
+  steps.push(Step { work: :combine(left, right), start: steps[left].start, end: steps[right].end })
+  steps.size - 1
+}

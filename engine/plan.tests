@@ -1,0 +1,34 @@
+// Carries out a plan on lists of piece numbers, which show any piece that's lost or out of order.
+fn results(plan: Plan) -> List<List<Int>> {
+  var done = List<List<Int>>()
+  for step in plan.steps {
+    done.push(match step.work {
+      :total(piece) => [piece]
+      :combine(left, right) => done[left] + done[right]
+    })
+  }
+
+  done.split_off(done.size - plan.answer_count)
+}
+
+// The number of steps in the longest chain, where each needs the one before it.
+fn depth(plan: Plan) -> Int {
+  var depths = List<Int>()
+  for step in plan.steps {
+    depths.push(1 + (step.inputs().map(input => depths[input]).max() else 0))
+  }
+
+  depths.max() else 0
+}
+
+test "a reduction combines each piece once, in order" {
+  for count in 1..=70 {
+    plan = Plan.reduction(count)
+    expect results(plan) == [List.filled_by(count, piece => piece)]
+    expect plan.steps.size == 2 * count - 1
+  }
+}
+
+test "a reduction's longest chain grows with the logarithm of its pieces" {
+  expect depth(Plan.reduction(1024)) == 11 and depth(Plan.reduction(1025)) == 12
+}
