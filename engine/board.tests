@@ -1,0 +1,34 @@
+// Steps 0, 1 and 2 total the pieces. Step 3 combines 0 and 1, and step 4 combines 3 and 2.
+fn three_pieces() -> Board<Text> { Board.new("run", Plan.reduction(3)) }
+
+test "a step is released by the last result that it needs" {
+  var board = three_pieces()
+  expect board.ready_steps() == [0, 1, 2]
+  expect board.record(2, "c").is_empty() and board.record(1, "b").is_empty()
+  expect board.record(0, "a") == [3] and board.ready_steps() == [3]
+  expect board.record(3, "ab") == [4]
+  expect board.finish() fails Unfinished { jobs_left: 1 }
+  expect board.record(4, "abc").is_empty() and board.ready_steps().is_empty()
+  expect board.finish() == ["abc"]
+}
+
+test "a result is kept until the steps that need it are done, and no longer" {
+  var board = three_pieces()
+  for step, value in ["a", "b", "c"] { _ = board.record(step, value) }
+  expect board.input(0) == "a" and board.input(1) == "b"
+  _ = board.record(3, "ab")
+  expect board.slots == [:spent, :spent, :held("c"), :held("ab"), :open]
+}
+
+test "only a ready step of this run is awaited" {
+  var board = three_pieces()
+  _ = board.record(0, "a")
+  expect board.awaited_step(board.id(1)) == 1
+  expect board.awaited_step(board.id(0)) fails :duplicate
+  expect board.awaited_step(JobId { run: "other", number: each(0, 1) }) fails :unknown
+  expect board.awaited_step(JobId { run: "run", number: each(-1, 3, 4, 5) }) fails :unknown
+}
+
+expect "{Refusal.duplicate}" == "the job's result was already accepted"
+expect "{Refusal.unknown}" == "the result isn't for a job that this run has released"
+expect "{Unfinished { jobs_left: 2 }}" == "the run still needs 2 results"
