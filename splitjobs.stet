@@ -3,4 +3,14 @@
 
 pub module
 
-part sources, splitting
+part sources, splitting, reduction
+
+import ./engine/board { Board }
+import ./engine/plan { Plan }
+
+pub type JobId = board.JobId
+pub type Refusal = board.Refusal
+pub type Unfinished = board.Unfinished
+
+// What running a job gives, for its coordinator to accept.
+pub data JobResult<V> { id: JobId, value: V }

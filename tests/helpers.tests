@@ -26,3 +26,17 @@ pub Erratic is Splittable {
     for number in @numbers { visit(number) }
   }
 }
+
+// Removes the job that a generated schedule picks for this turn. Once the schedule runs out, that's
+// the oldest job.
+pub fn pick<Job: Owned>(edit pending: List<Job>, edit schedule: List<u8>) -> Job? {
+  if pending.is_empty() { return none }
+  pending.remove(Int(schedule.pop() else 0) % pending.size)
+}
+
+// With `joined`, which isn't commutative, this makes any slip in order or count show in an answer.
+pub fn label_unless_third(number: u8) -> Text? {
+  if number % 3 == 0 { none } else { "{number};" }
+}
+
+pub fn joined(left: Text, right: Text) -> Text { left + right }

@@ -1,0 +1,87 @@
+// Combines a source's values into one.
+
+part of splitjobs
+
+// Coordinates a reduction of the source S to a value of type A.
+pub type Reduction<S: Splittable, A: Owned + Copy> { pieces: List<S>, board: Board<A?> }
+
+pub data ReduceJob<S, A> { id: JobId, work: ReduceWork<S, A> }
+
+// A total is none if it has no values in it, as when a filter dropped them all.
+pub type ReduceWork<S, A> = total(piece: S) | combine(left: A?, right: A?)
+
+// The run's name is how a result from another run is recognized, so don't use one name for two runs
+// whose results could get mixed up.
+pub fn Reduction.new(run: Str, take source: S, policy: Policy) -> Reduction<S, A> {
+  pieces = split(source, policy)
+  Reduction { board: Board.new(run, Plan.reduction(pieces.size)), pieces }
+}
+
+// Returns each job that has been released and has no result yet. It changes nothing, so it also
+// makes the jobs again if a worker lost them.
+pub fn Reduction.jobs(self) -> List<ReduceJob<S, A>> {
+  @board.ready_steps().map(step => @job(step))
+}
+
+// Accepts a job's result, and returns the jobs that it unblocks. A refusal changes nothing.
+pub fn Reduction.accept(edit self, take done: JobResult<A?>) -> List<ReduceJob<S, A>>
+    fails Refusal {
+  step = @board.awaited_step(done.id)
+  released = @board.record(step, take done.value)
+  released.map(next => @job(next))
+}
+
+pub fn Reduction.is_finished(self) -> Bool { @board.open_count == 0 }
+
+// Returns the answer, which is none if there were no values to combine.
+pub fn Reduction.finish(take self) -> A? fails Unfinished {
+  var totals = (take @board).finish()
+  totals.remove(0)
+}
+
+fn Reduction.job(self, step: Size) -> ReduceJob<S, A> {
+  work: ReduceWork<S, A> = match @board.plan.steps[step].work {
+    :total(piece) => :total(@pieces[piece])
+    :combine(left, right) => :combine(@board.input(left), @board.input(right))
+  }
+
+  ReduceJob { id: @board.id(step), work }
+}
+
+// Runs the job. `select` maps an item to its value, or filters it out by returning none. `combine`
+// has to be associative, and its first argument is always the one that's earlier in the source.
+pub fn ReduceJob.run<S: Splittable, A: Owned + Copy, E>(
+  self,
+  select: pure fn(S.Item) -> A? fails E,
+  combine: pure fn(take A, A) -> A fails E,
+) -> JobResult<A?> fails E {
+  value = match @work {
+    :total(piece) => total_of(none, piece, select, combine)
+    :combine(left, right) => combined(left, right, combine)
+  }
+
+  JobResult { id: @id, value }
+}
+
+// Combines `before` with each of the piece's values in turn.
+fn total_of<S: Splittable, A: Owned, E>(
+  take before: A?,
+  piece: S,
+  select: pure fn(S.Item) -> A? fails E,
+  combine: pure fn(take A, A) -> A fails E,
+) -> A? fails E {
+  var total = before
+  piece.each(item => {
+    value = select(item) else return
+    total = if total.take() is some(so_far) { combine(so_far, value) } else { value }
+  })
+
+  total
+}
+
+fn combined<A: Owned + Copy, E>(left: A?, right: A?, combine: pure fn(take A, A) -> A fails E) -> A?
+    fails E {
+  earlier = left else return right
+  later = right else return left
+  combine(earlier, later)
+}
