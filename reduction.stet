@@ -63,6 +63,27 @@ pub fn ReduceJob.run<S: Splittable, A: Owned + Copy, E>(
   JobResult { id: @id, value }
 }
 
+// Runs the job by adding each item to a copy of `empty`, in place. That suits a total that's large
+// beside one item, such as a histogram. Combining with `empty` has to change nothing, and adding an
+// item has to give the same before a combination as after it. The answer is never none.
+pub fn ReduceJob.fold<S: Splittable, A: Owned + Copy, E>(
+  self,
+  empty: A,
+  add: pure fn(edit A, S.Item) fails E,
+  combine: pure fn(take A, A) -> A fails E,
+) -> JobResult<A?> fails E {
+  value: A? = match @work {
+    :total(piece) => {
+      var total = copy empty
+      piece.each(item => add(edit total, item))
+      total
+    }
+    :combine(left, right) => combined(left, right, combine)
+  }
+
+  JobResult { id: @id, value }
+}
+
 // Combines `before` with each of the piece's values in turn.
 fn total_of<S: Splittable, A: Owned, E>(
   take before: A?,

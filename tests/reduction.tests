@@ -1,3 +1,4 @@
+import parallel
 import splitjobs { Items, JobId, JobResult, Policy, Range, Reduction, Splittable, items, range }
 import ./helpers { Erratic, joined, label_unless_third, pick }
 
@@ -83,4 +84,32 @@ test "a job whose function fails can be run again" {
   expect sum.jobs()[0].run(n => if n > 3 { fail TooLarge {} } else { n }, add) fails TooLarge {}
   _ = sum.accept(sum.jobs()[0].run(n => n, add))
   expect sum.finish() == 10
+}
+
+test "a fold gives the sequential answer" (numbers: List<u8>, policy: Policy, order: List<u8>) {
+  var reduction = Reduction<Items<u8>, Text>.new("fold", items(numbers), policy)
+  var pending = reduction.jobs(), schedule = copy order
+  while pick(edit pending, edit schedule) is some(job) {
+    pending.append(reduction.accept(job.fold("", (edit text, n) => text.add("{n};"), joined)))
+  }
+
+  expect reduction.finish() == numbers.map(n => "{n};").join("")
+}
+
+fn add_counts(take left: [Int; 4], right: [Int; 4]) -> [Int; 4] {
+  for bin in 0..4 { left[bin] += right[bin] }
+  left
+}
+
+test "several threads build one histogram" {
+  var histogram = Reduction<Range, [Int; 4]>.new("histogram", range(0, 1002), :pieces(9))
+  while not histogram.is_finished() {
+    results = parallel.map(histogram.jobs(), job => {
+      job.fold([0; 4], (edit counts, n) => counts[n % 4] += 1, add_counts)
+    })
+
+    for done in take results { _ = histogram.accept(done) }
+  }
+
+  expect histogram.finish() == [251, 251, 250, 250]
 }
