@@ -3,7 +3,7 @@
 
 pub module
 
-part sources, splitting, reduction
+part sources, splitting, reduction, collection
 
 import ./engine/board { Board }
 import ./engine/plan { Plan }

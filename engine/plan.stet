@@ -5,6 +5,7 @@
 pub type Work =
   | total(piece: Size)                // Combines the values of one piece.
   | combine(left: Size, right: Size)  // Combines the totals of two earlier steps.
+  | list(piece: Size)                 // Lists one piece's part of the answer.
 
 // A step's result stands for the pieces from `start` up to `end`.
 pub data Step { work: Work, start: Size, end: Size }
@@ -15,7 +16,7 @@ pub type Plan { pub readonly steps: List<Step>, pub readonly answer_count: Size 
 // The steps whose results this one needs.
 pub fn Step.inputs(self) -> List<Size> {
   match @work {
-    :total(_) => []
+    :total(_) | :list(_) => []
     :combine(left, right) => [left, right]
   }
 }
@@ -33,6 +34,13 @@ pub fn Plan.reduction(piece_count: Size) -> Plan {
   }
 
   Plan { steps, answer_count: 1 }
+}
+
+// Lists each piece, independently of the others.
+pub fn Plan.collection(piece_count: Size) -> Plan {
+  steps =
+    List.filled_by(piece_count, piece => Step { work: :list(piece), start: piece, end: piece + 1 })
+  Plan { steps, answer_count: piece_count }
 }
 
 // Each function below adds steps, and returns their numbers. A *row* is a list of steps that cover

@@ -3,7 +3,7 @@ fn results(plan: Plan) -> List<List<Int>> {
   var done = List<List<Int>>()
   for step in plan.steps {
     done.push(match step.work {
-      :total(piece) => [piece]
+      :total(piece) | :list(piece) => [piece]
       :combine(left, right) => done[left] + done[right]
     })
   }
@@ -31,4 +31,8 @@ test "a reduction combines each piece once, in order" {
 
 test "a reduction's longest chain grows with the logarithm of its pieces" {
   expect depth(Plan.reduction(1024)) == 11 and depth(Plan.reduction(1025)) == 12
+}
+
+test "a collection lists each piece, and no step waits for another" {
+  expect results(Plan.collection(3)) == [[0], [1], [2]] and depth(Plan.collection(3)) == 1
 }
