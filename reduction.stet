@@ -43,7 +43,7 @@ fn Reduction.job(self, step: Size) -> ReduceJob<S, A> {
   work: ReduceWork<S, A> = match @board.plan.steps[step].work {
     :total(piece) => :total(@pieces[piece])
     :combine(left, right) => :combine(@board.input(left), @board.input(right))
-    :list(_) => panic("a reduction's plan lists nothing")
+    :list(_, _) => panic("a reduction's plan lists nothing")
   }
 
   ReduceJob { id: @board.id(step), work }

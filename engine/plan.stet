@@ -5,7 +5,7 @@
 pub type Work =
   | total(piece: Size)                // Combines the values of one piece.
   | combine(left: Size, right: Size)  // Combines the totals of two earlier steps.
-  | list(piece: Size)                 // Lists one piece's part of the answer.
+  | list(piece: Size, before: Size?)  // Lists a piece's values, or scans on from an earlier total.
 
 // A step's result stands for the pieces from `start` up to `end`.
 pub data Step { work: Work, start: Size, end: Size }
@@ -16,7 +16,8 @@ pub type Plan { pub readonly steps: List<Step>, pub readonly answer_count: Size 
 // The steps whose results this one needs.
 pub fn Step.inputs(self) -> List<Size> {
   match @work {
-    :total(_) | :list(_) => []
+    :total(_) | :list(_, none) => []
+    :list(_, some(before)) => [before]
     :combine(left, right) => [left, right]
   }
 }
@@ -38,8 +39,28 @@ pub fn Plan.reduction(piece_count: Size) -> Plan {
 
 // Lists each piece, independently of the others.
 pub fn Plan.collection(piece_count: Size) -> Plan {
-  steps =
-    List.filled_by(piece_count, piece => Step { work: :list(piece), start: piece, end: piece + 1 })
+  steps = List.filled_by(piece_count, piece => Step {
+    work: :list(piece, none),
+    start: piece,
+    end: piece + 1,
+  })
+
+  Plan { steps, answer_count: piece_count }
+}
+
+// Totals each piece, combines those totals into the total before each piece, and lists each piece
+// from there. Nothing comes after the last piece, so it needs no total.
+pub fn Plan.scan(piece_count: Size) -> Plan {
+  require piece_count >= 1
+
+  var steps = List<Step>()
+  totals = add_totals(edit steps, piece_count - 1)
+  prefixes = add_prefixes(edit steps, totals)
+  for piece in 0..piece_count {
+    before: Size? = if piece == 0 { none } else { prefixes[piece - 1] }
+    steps.push(Step { work: :list(piece, before), start: piece, end: piece + 1 })
+  }
+
   Plan { steps, answer_count: piece_count }
 }
 
@@ -64,6 +85,31 @@ fn add_pairs(edit steps: List<Step>, row: [Size]) -> List<Size> {
   }
 
   pairs
+}
+
+// For each of a row's steps, returns one that covers it and all that's before it. The prefixes of
+// the row's pairs are every second answer, and each of the others is one combination away. That's
+// Brent and Kung's scan, with at most two combinations for each step and chains of logarithmic
+// length.
+fn add_prefixes(edit steps: List<Step>, row: [Size]) -> List<Size> {
+  decreases row.size
+
+  if row.is_empty() { return [] }
+  pairs = add_pairs(edit steps, row)
+  pair_prefixes = add_prefixes(edit steps, pairs)
+
+  var prefixes: List<Size> = [row[0]]
+  for at in 1..row.size {
+    prefix = if at % 2 == 1 {
+      pair_prefixes[at / 2]
+    } else {
+      add_combine(edit steps, prefixes[at - 1], row[at])
+    }
+
+    prefixes.push(prefix)
+  }
+
+  prefixes
 }
 
 fn add_combine(edit steps: List<Step>, left: Size, right: Size) -> Size {
