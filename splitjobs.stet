@@ -3,7 +3,7 @@
 
 pub module
 
-part sources, splitting, reduction, collection
+part sources, splitting, reduction, collection, scan
 
 import ./engine/board { Board }
 import ./engine/plan { Plan }

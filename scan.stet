@@ -1,0 +1,109 @@
+// Lists the running totals of a source's values. A first pass totals each piece, those totals are
+// combined into the total before each piece, and a second pass runs through each piece from there.
+
+part of splitjobs
+
+// Coordinates a prefix scan of the source S, with values of type A.
+pub type Scan<S: Splittable, A: Owned + Copy> {
+  start: A?,
+  pieces: List<S>,
+  board: Board<ScanValue<A>>,
+}
+
+pub data ScanJob<S, A> { id: JobId, work: ScanWork<S, A> }
+
+// A pass over a piece carries on from `before`, if there is one.
+pub type ScanWork<S, A> =
+  | total(before: A?, piece: S)
+  | combine(left: A?, right: A?)
+  | scan(before: A?, piece: S)
+
+// A job whose work is `scan` gives running totals, and the others give one total.
+pub type ScanValue<A> = total(A?) | running(List<A>)
+
+// A start counts as one more value, in front of the source's. So a start of 0 turns the sizes 5, 3
+// into the offsets 0, 5, 8. Don't use one name for two runs whose results could get mixed up.
+pub fn Scan.new(run: Str, take source: S, policy: Policy, take start: A? = none) -> Scan<S, A> {
+  pieces = split(source, policy)
+  Scan { start, board: Board.new(run, Plan.scan(pieces.size)), pieces }
+}
+
+// Returns each job that has been released and has no result yet. It changes nothing, so it also
+// makes the jobs again if a worker lost them.
+pub fn Scan.jobs(self) -> List<ScanJob<S, A>> { @board.ready_steps().map(step => @job(step)) }
+
+// Accepts a job's result, and returns the jobs that it unblocks. A refusal changes nothing.
+pub fn Scan.accept(edit self, take done: JobResult<ScanValue<A>>) -> List<ScanJob<S, A>>
+    fails Refusal {
+  step = @board.awaited_step(done.id)
+
+  // No job that this run released can have given a result of the other kind.
+  if (done.value is :running(_)) != (@board.plan.steps[step].work is :list(_, _)) { fail :unknown }
+
+  released = @board.record(step, take done.value)
+  released.map(next => @job(next))
+}
+
+pub fn Scan.is_finished(self) -> Bool { @board.open_count == 0 }
+
+// Returns the start, if there is one, and then the total up to and including each value.
+pub fn Scan.finish(take self) -> List<A> fails Unfinished {
+  answers = (take @board).finish()
+  var parts = List<List<A>>()
+  if take @start is some(start) { parts.push([start]) }
+  for answer in take answers {
+    :running(totals) = take answer else panic("a piece's second pass gives running totals")
+    parts.push(totals)
+  }
+
+  concatenated(parts)
+}
+
+fn Scan.job(self, step: Size) -> ScanJob<S, A> {
+  work: ScanWork<S, A> = match @board.plan.steps[step].work {
+    :total(piece) => :total(if piece == 0 { @start } else { none }, @pieces[piece])
+    :combine(left, right) => :combine(@total(left), @total(right))
+    :list(piece, none) => :scan(@start, @pieces[piece])
+    :list(piece, some(before)) => :scan(@total(before), @pieces[piece])
+  }
+
+  ScanJob { id: @board.id(step), work }
+}
+
+fn Scan.total(self, step: Size) -> A? {
+  :total(total) = @board.input(step) else panic("a step only needs totals")
+  total
+}
+
+// Runs the job. `select` maps an item to its value, or filters it out by returning none. `combine`
+// has to be associative, and its first argument is always the one that's earlier in the source.
+pub fn ScanJob.run<S: Splittable, A: Owned + Copy, E>(
+  self,
+  select: pure fn(S.Item) -> A? fails E,
+  combine: pure fn(take A, A) -> A fails E,
+) -> JobResult<ScanValue<A>> fails E {
+  value: ScanValue<A> = match @work {
+    :total(before, piece) => :total(total_of(before, piece, select, combine))
+    :combine(left, right) => :total(combined(left, right, combine))
+    :scan(before, piece) => :running(running_totals(before, piece, select, combine))
+  }
+
+  JobResult { id: @id, value }
+}
+
+fn running_totals<S: Splittable, A: Owned + Copy, E>(
+  take before: A?,
+  piece: S,
+  select: pure fn(S.Item) -> A? fails E,
+  combine: pure fn(take A, A) -> A fails E,
+) -> List<A> fails E {
+  var totals = List<A>(), total = before
+  piece.each(item => {
+    value = select(item) else return
+    next = if total.take() is some(so_far) { combine(so_far, value) } else { value }
+    totals.push(next)
+    total = next
+  })
+
+  totals
+}

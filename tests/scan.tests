@@ -1,0 +1,123 @@
+import parallel
+import splitjobs {
+  Items, JobId, JobResult, Policy, Range, Scan, Splittable, Unfinished, items, range,
+}
+import ./helpers { Erratic, joined, label_unless_third, pick }
+
+fn add(a: Int, b: Int) -> Int { a + b }
+
+// Runs each job when the schedule picks it, and uses only the jobs that `accept` releases.
+fn scanned<S: Splittable, A: Owned + Copy>(
+  take source: S,
+  policy: Policy,
+  start: A?,
+  take schedule: List<u8>,
+  select: pure fn(S.Item) -> A?,
+  combine: pure fn(take A, A) -> A,
+) -> List<A> {
+  var scan = Scan<S, A>.new("test", source, policy, start)
+  var pending = scan.jobs()
+  while pick(edit pending, edit schedule) is some(job) {
+    pending.append(scan.accept(job.run(select, combine)))
+  }
+
+  scan.finish()
+}
+
+fn sequential(start: Text?, numbers: [u8]) -> List<Text> {
+  var labels = numbers.filter_map(label_unless_third)
+  if start is some(first) { labels.insert(0, first) }
+  List.filled_by(labels.size, last => labels[..last + 1].join(""))
+}
+
+test "a start of 0 turns sizes into offsets" {
+  expect scanned<Items<Int>, Int>(items([5, 3, 9]), :pieces(2), 0, [], n => n, add) == [0, 5, 8, 17]
+}
+
+test "with no values, there's only the start" {
+  expect scanned<Range, Int>(range(0, 0), :pieces(4), none, [], n => n, add).is_empty()
+  expect scanned<Range, Int>(range(0, 9), :pieces(4), 7, [], _ => none, add) == [7]
+}
+
+test "a list's answer is the sequential one" (
+  numbers: List<u8>,
+  start: Text?,
+  policy: Policy,
+  schedule: List<u8>,
+) {
+  expect scanned(items(numbers), policy, start, schedule, label_unless_third, joined)
+    == sequential(start, numbers)
+}
+
+test "an erratic source's answer is too" (
+  source: Erratic,
+  start: Text?,
+  policy: Policy,
+  schedule: List<u8>,
+) {
+  expect scanned(source, policy, start, schedule, label_unless_third, joined)
+    == sequential(start, source.numbers)
+}
+
+test "several threads scan in any number of pieces" {
+  numbers = List.filled_by(40, n => u8(n))
+  var scan = Scan<Items<u8>, Text>.new("labels", items(numbers), :pieces(each(1..=41)), start: ">")
+  while not scan.is_finished() {
+    results = parallel.map(scan.jobs(), job => job.run(label_unless_third, joined))
+    for done in reverse results { _ = scan.accept(done) }
+  }
+
+  expect scan.finish() == sequential(">", numbers)
+}
+
+test "a duplicate or unknown result is refused, and the answer is still right" {
+  var sums = Scan<Range, Int>.new("sums", range(1, 5), :pieces(2))
+  [total, front] = sums.jobs() else panic("the first piece's two passes are released")
+  expect sums.accept(front.run(n => n, add)).is_empty()
+
+  expect sums.accept(JobResult { id: front.id, value: :running([99]) }) fails :duplicate
+  expect sums.accept(JobResult {
+    id: JobId { ..total.id, run: "other" },
+    value: :total(99),
+  }) fails :unknown
+
+  expect sums.accept(JobResult {
+    id: JobId { run: "sums", number: each(-1, 2, 3) },
+    value: :running([99]),
+  }) fails :unknown
+
+  expect sums.accept(JobResult { id: total.id, value: :running([99]) }) fails :unknown
+  expect sums.jobs() == [total] and not sums.is_finished()
+  expect sums.finish() fails Unfinished { jobs_left: 2 }
+
+  [back] = sums.accept(total.run(n => n, add)) else panic("the second piece is released")
+  expect sums.accept(JobResult { id: back.id, value: :total(99) }) fails :unknown
+  expect sums.accept(back.run(n => n, add)).is_empty() and sums.finish() == [1, 3, 6, 10]
+}
+
+// The user's functions are behind a port here, so that the test can count their calls.
+port Counted {
+  select(number: Int) pure -> Int
+  combine(left: Int, right: Int) pure -> Int
+}
+
+type Adding {}
+
+Adding is Counted {
+  fn select(self, number: Int) -> Int { number }
+  fn combine(self, left: Int, right: Int) -> Int { left + right }
+}
+
+test "a scan does about twice the sequential work" with Counted = Adding {} {
+  pieces = each(1, 2, 7, 64)
+  _ = scanned<Range, Int>(
+    range(0, 500),
+    :pieces(pieces),
+    none,
+    [],
+    n => Counted.select(n),
+    Counted.combine,
+  )
+  expect 500 <= Counted.select.calls.size <= 2 * 500
+  expect 499 <= Counted.combine.calls.size <= 2 * 500 + pieces
+}
