@@ -7,6 +7,9 @@ pub type Collection<S: Splittable, A: Owned> { pieces: List<S>, board: Board<Lis
 
 pub data CollectJob<S> { id: JobId, piece: S }
 
+pub CollectJob<S: Json> is Json
+pub CollectJob<S: Bytes<For>> is Bytes
+
 // Don't use one name for two runs whose results could get mixed up.
 pub fn Collection.new(run: Str, take source: S, policy: Policy) -> Collection<S, A> {
   pieces = split(source, policy)

@@ -3,12 +3,14 @@
 part of splitjobs
 
 // Coordinates a reduction of the source S to a value of type A.
-pub type Reduction<S: Splittable, A: Owned + Copy> { pieces: List<S>, board: Board<A?> }
+pub type Reduction<S: Splittable, A: Owned + Copy> { pieces: List<S>, board: Board<Total<A>> }
 
 pub data ReduceJob<S, A> { id: JobId, work: ReduceWork<S, A> }
 
-// A total is none if it has no values in it, as when a filter dropped them all.
-pub type ReduceWork<S, A> = total(piece: S) | combine(left: A?, right: A?)
+pub ReduceJob<S: Json, A: Json> is Json
+pub ReduceJob<S: Bytes<For>, A: Bytes<For>> is Bytes
+
+pub type ReduceWork<S, A> = total(piece: S) | combine(left: Total<A>, right: Total<A>)
 
 // The run's name is how a result from another run is recognized, so don't use one name for two runs
 // whose results could get mixed up.
@@ -24,7 +26,7 @@ pub fn Reduction.jobs(self) -> List<ReduceJob<S, A>> {
 }
 
 // Accepts a job's result, and returns the jobs that it unblocks. A refusal changes nothing.
-pub fn Reduction.accept(edit self, take done: JobResult<A?>) -> List<ReduceJob<S, A>>
+pub fn Reduction.accept(edit self, take done: JobResult<Total<A>>) -> List<ReduceJob<S, A>>
     fails Refusal {
   step = @board.awaited_step(done.id)
   released = @board.record(step, take done.value)
@@ -36,7 +38,8 @@ pub fn Reduction.is_finished(self) -> Bool { @board.open_count == 0 }
 // Returns the answer, which is none if there were no values to combine.
 pub fn Reduction.finish(take self) -> A? fails Unfinished {
   var totals = (take @board).finish()
-  totals.remove(0)
+  :of(answer) = totals.remove(0) else return none
+  some(answer)
 }
 
 fn Reduction.job(self, step: Size) -> ReduceJob<S, A> {
@@ -55,9 +58,9 @@ pub fn ReduceJob.run<S: Splittable, A: Owned + Copy, E>(
   self,
   select: pure fn(S.Item) -> A? fails E,
   combine: pure fn(take A, A) -> A fails E,
-) -> JobResult<A?> fails E {
+) -> JobResult<Total<A>> fails E {
   value = match @work {
-    :total(piece) => total_of(none, piece, select, combine)
+    :total(piece) => total_of(:empty, piece, select, combine)
     :combine(left, right) => combined(left, right, combine)
   }
 
@@ -72,38 +75,15 @@ pub fn ReduceJob.fold<S: Splittable, A: Owned + Copy, E>(
   empty: A,
   add: pure fn(edit A, S.Item) fails E,
   combine: pure fn(take A, A) -> A fails E,
-) -> JobResult<A?> fails E {
-  value: A? = match @work {
+) -> JobResult<Total<A>> fails E {
+  value: Total<A> = match @work {
     :total(piece) => {
       var total = copy empty
       piece.each(item => add(edit total, item))
-      total
+      :of(total)
     }
     :combine(left, right) => combined(left, right, combine)
   }
 
   JobResult { id: @id, value }
-}
-
-// Combines `before` with each of the piece's values in turn.
-fn total_of<S: Splittable, A: Owned, E>(
-  take before: A?,
-  piece: S,
-  select: pure fn(S.Item) -> A? fails E,
-  combine: pure fn(take A, A) -> A fails E,
-) -> A? fails E {
-  var total = before
-  piece.each(item => {
-    value = select(item) else return
-    total = if total.take() is some(so_far) { combine(so_far, value) } else { value }
-  })
-
-  total
-}
-
-fn combined<A: Owned + Copy, E>(left: A?, right: A?, combine: pure fn(take A, A) -> A fails E) -> A?
-    fails E {
-  earlier = left else return right
-  later = right else return left
-  combine(earlier, later)
 }

@@ -5,27 +5,31 @@ part of splitjobs
 
 // Coordinates a prefix scan of the source S, with values of type A.
 pub type Scan<S: Splittable, A: Owned + Copy> {
-  start: A?,
+  start: Total<A>,
   pieces: List<S>,
   board: Board<ScanValue<A>>,
 }
 
 pub data ScanJob<S, A> { id: JobId, work: ScanWork<S, A> }
 
-// A pass over a piece carries on from `before`, if there is one.
+pub ScanJob<S: Json, A: Json> is Json
+pub ScanJob<S: Bytes<For>, A: Bytes<For>> is Bytes
+
+// A pass over a piece carries on from `before`.
 pub type ScanWork<S, A> =
-  | total(before: A?, piece: S)
-  | combine(left: A?, right: A?)
-  | scan(before: A?, piece: S)
+  | total(before: Total<A>, piece: S)
+  | combine(left: Total<A>, right: Total<A>)
+  | scan(before: Total<A>, piece: S)
 
 // A job whose work is `scan` gives running totals, and the others give one total.
-pub type ScanValue<A> = total(A?) | running(List<A>)
+pub type ScanValue<A> = total(Total<A>) | running(List<A>)
 
 // A start counts as one more value, in front of the source's. So a start of 0 turns the sizes 5, 3
 // into the offsets 0, 5, 8. Don't use one name for two runs whose results could get mixed up.
 pub fn Scan.new(run: Str, take source: S, policy: Policy, take start: A? = none) -> Scan<S, A> {
   pieces = split(source, policy)
-  Scan { start, board: Board.new(run, Plan.scan(pieces.size)), pieces }
+  first: Total<A> = if take start is some(value) { :of(value) } else { :empty }
+  Scan { start: first, board: Board.new(run, Plan.scan(pieces.size)), pieces }
 }
 
 // Returns each job that has been released and has no result yet. It changes nothing, so it also
@@ -50,7 +54,7 @@ pub fn Scan.is_finished(self) -> Bool { @board.open_count == 0 }
 pub fn Scan.finish(take self) -> List<A> fails Unfinished {
   answers = (take @board).finish()
   var parts = List<List<A>>()
-  if take @start is some(start) { parts.push([start]) }
+  if take @start is :of(start) { parts.push([start]) }
   for answer in take answers {
     :running(totals) = take answer else panic("a piece's second pass gives running totals")
     parts.push(totals)
@@ -61,7 +65,7 @@ pub fn Scan.finish(take self) -> List<A> fails Unfinished {
 
 fn Scan.job(self, step: Size) -> ScanJob<S, A> {
   work: ScanWork<S, A> = match @board.plan.steps[step].work {
-    :total(piece) => :total(if piece == 0 { @start } else { none }, @pieces[piece])
+    :total(piece) => :total(if piece == 0 { @start } else { :empty }, @pieces[piece])
     :combine(left, right) => :combine(@total(left), @total(right))
     :list(piece, none) => :scan(@start, @pieces[piece])
     :list(piece, some(before)) => :scan(@total(before), @pieces[piece])
@@ -70,7 +74,7 @@ fn Scan.job(self, step: Size) -> ScanJob<S, A> {
   ScanJob { id: @board.id(step), work }
 }
 
-fn Scan.total(self, step: Size) -> A? {
+fn Scan.total(self, step: Size) -> Total<A> {
   :total(total) = @board.input(step) else panic("a step only needs totals")
   total
 }
@@ -92,7 +96,7 @@ pub fn ScanJob.run<S: Splittable, A: Owned + Copy, E>(
 }
 
 fn running_totals<S: Splittable, A: Owned + Copy, E>(
-  take before: A?,
+  take before: Total<A>,
   piece: S,
   select: pure fn(S.Item) -> A? fails E,
   combine: pure fn(take A, A) -> A fails E,
@@ -100,9 +104,9 @@ fn running_totals<S: Splittable, A: Owned + Copy, E>(
   var totals = List<A>(), total = before
   piece.each(item => {
     value = select(item) else return
-    next = if total.take() is some(so_far) { combine(so_far, value) } else { value }
+    next = replace(edit total, :empty).followed_by(value, combine)
     totals.push(next)
-    total = next
+    total = :of(next)
   })
 
   totals

@@ -27,6 +27,8 @@ pub trait Splittable: Owned + Copy {
 pub type Range { pub readonly start: Int, pub readonly end: Int }
   where start <= end and end - start <= Int.max_value()
 
+pub Range is Json, Bytes
+
 // As in a `for` loop, the range is empty if `end` isn't above `start`.
 pub fn range(start: Int, end: Int) -> Range {
   require end - start <= Int.max_value()
@@ -58,6 +60,16 @@ pub type Items<T: Owned> { list: Frozen<List<T>>, start: Size, end: Size }
 pub fn items<T: Owned>(take list: List<T>) -> Items<T> {
   end = list.size
   Items { list: Frozen.of(list), start: 0, end }
+}
+
+Items<T: Owned + Equal> is Equal {
+  fn equals(self, other: Self) -> Bool { @list[@start..@end] == other.list[other.start..other.end] }
+}
+
+// A piece is written as a list of just its own items, and not of all that it shares.
+pub Items<T: Owned + Copy> is StandIn {
+  fn stand_in(self) -> List<T> { copy @list[@start..@end] }
+  fn from_stand_in(take list: List<T>) -> Items<T>? { items(list) }
 }
 
 pub Items<T: Owned> is Splittable {

@@ -3,8 +3,10 @@
 
 pub module
 
-part sources, splitting, reduction, collection, scan
+part sources, splitting, totals, reduction, collection, scan
 
+import bytes { Bytes }
+import json { Json }
 import ./engine/board { Board }
 import ./engine/plan { Plan }
 
@@ -14,3 +16,6 @@ pub type Unfinished = board.Unfinished
 
 // What running a job gives, for its coordinator to accept.
 pub data JobResult<V> { id: JobId, value: V }
+
+pub JobResult<V: Json> is Json
+pub JobResult<V: Bytes<For>> is Bytes

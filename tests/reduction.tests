@@ -61,11 +61,15 @@ test "a duplicate or unknown result is refused, and the answer is still right" {
   [first, second] = sum.jobs() else panic("there are two pieces")
   expect sum.accept(first.run(n => n, add)).is_empty()
 
-  expect sum.accept(JobResult { id: first.id, value: 99 }) fails :duplicate
-  expect sum.accept(JobResult { id: JobId { ..second.id, run: "other" }, value: 99 }) fails :unknown
+  expect sum.accept(JobResult { id: first.id, value: :of(99) }) fails :duplicate
+  expect sum.accept(JobResult {
+    id: JobId { ..second.id, run: "other" },
+    value: :of(99),
+  }) fails :unknown
+
   expect sum.accept(JobResult {
     id: JobId { run: "sum", number: each(-1, 2, 3) },
-    value: 99,
+    value: :of(99),
   }) fails :unknown
 
   expect sum.jobs() == [second] and not sum.is_finished()

@@ -78,7 +78,7 @@ test "a duplicate or unknown result is refused, and the answer is still right" {
   expect sums.accept(JobResult { id: front.id, value: :running([99]) }) fails :duplicate
   expect sums.accept(JobResult {
     id: JobId { ..total.id, run: "other" },
-    value: :total(99),
+    value: :total(:of(99)),
   }) fails :unknown
 
   expect sums.accept(JobResult {
@@ -91,7 +91,7 @@ test "a duplicate or unknown result is refused, and the answer is still right" {
   expect sums.finish() fails Unfinished { jobs_left: 2 }
 
   [back] = sums.accept(total.run(n => n, add)) else panic("the second piece is released")
-  expect sums.accept(JobResult { id: back.id, value: :total(99) }) fails :unknown
+  expect sums.accept(JobResult { id: back.id, value: :total(:of(99)) }) fails :unknown
   expect sums.accept(back.run(n => n, add)).is_empty() and sums.finish() == [1, 3, 6, 10]
 }
 
