@@ -28,8 +28,11 @@ pub fn Collection.accept(edit self, take done: JobResult<List<A>>) fails Refusal
 pub fn Collection.is_finished(self) -> Bool { @board.open_count == 0 }
 
 // Returns the values in source order.
-pub fn Collection.finish(take self) -> List<A> fails Unfinished {
-  concatenated((take @board).finish())
+pub fn Collection.finish(take self) -> List<A> fails Unfinished { concatenated(@finish_in_parts()) }
+
+// Returns the same values as a list for each piece, which saves moving them all into one.
+pub fn Collection.finish_in_parts(take self) -> List<List<A>> fails Unfinished {
+  (take @board).finish()
 }
 
 fn Collection.job(self, step: Size) -> CollectJob<S> {

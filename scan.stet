@@ -51,7 +51,11 @@ pub fn Scan.accept(edit self, take done: JobResult<ScanValue<A>>) -> List<ScanJo
 pub fn Scan.is_finished(self) -> Bool { @board.open_count == 0 }
 
 // Returns the start, if there is one, and then the total up to and including each value.
-pub fn Scan.finish(take self) -> List<A> fails Unfinished {
+pub fn Scan.finish(take self) -> List<A> fails Unfinished { concatenated(@finish_in_parts()) }
+
+// Returns the same totals as a list for each piece, which saves moving them all into one. If
+// there's a start, it comes first, in a list of its own.
+pub fn Scan.finish_in_parts(take self) -> List<List<A>> fails Unfinished {
   answers = (take @board).finish()
   var parts = List<List<A>>()
   if take @start is :of(start) { parts.push([start]) }
@@ -60,7 +64,7 @@ pub fn Scan.finish(take self) -> List<A> fails Unfinished {
     parts.push(totals)
   }
 
-  concatenated(parts)
+  parts
 }
 
 fn Scan.job(self, step: Size) -> ScanJob<S, A> {

@@ -61,4 +61,5 @@ test "a duplicate or unknown result is refused, and the answer is still right" {
 
   squares.accept(first.run(n => n * n))
   expect squares.is_finished() and squares.finish() == [1, 4, 9, 16]
+  expect squares.finish_in_parts() == [[1, 4], [9, 16]]
 }

@@ -34,6 +34,13 @@ test "a start of 0 turns sizes into offsets" {
   expect scanned<Items<Int>, Int>(items([5, 3, 9]), :pieces(2), 0, [], n => n, add) == [0, 5, 8, 17]
 }
 
+test "the answer can be left in a part for each piece" {
+  var offsets = Scan<Items<Int>, Int>.new("offsets", items([5, 3, 9]), :pieces(2), start: 0)
+  var pending = offsets.jobs()
+  while pending.pop() is some(job) { pending.append(offsets.accept(job.run(n => n, add))) }
+  expect offsets.finish_in_parts() == [[0], [5], [8, 17]]
+}
+
 test "with no values, there's only the start" {
   expect scanned<Range, Int>(range(0, 0), :pieces(4), none, [], n => n, add).is_empty()
   expect scanned<Range, Int>(range(0, 9), :pieces(4), 7, [], _ => none, add) == [7]
