@@ -12,9 +12,17 @@ pub data Step { work: Work, start: Size, end: Size }
 
 // The results of the last `answer_count` steps make up the answer.
 pub type Plan { pub readonly steps: List<Step>, pub readonly answer_count: Size }
+  claim are_sound(@steps)
+  claim @answer_count <= @steps.size
+  // No step needs a part of the answer.
+  claim every step in @steps {
+    every input in @steps.size - @answer_count..@steps.size { not step.needs(input) }
+  }
 
 // The steps whose results this one needs.
 pub fn Step.inputs(self) -> List<Size> {
+  claim every input: Size { result.has(input) == @needs(input) }
+
   match @work {
     :total(_) | :list(_, none) => []
     :list(_, some(before)) => [before]
@@ -25,10 +33,17 @@ pub fn Step.inputs(self) -> List<Size> {
 // Totals each piece, and then combines neighbors in rounds until one total is left.
 pub fn Plan.reduction(piece_count: Size) -> Plan {
   require piece_count >= 1
+  claim result.is_reduction(piece_count)
 
   var steps = List<Step>()
   var row = add_totals(edit steps, piece_count)
+  spec first = steps
   while row.size > 1 {
+    invariant adds_combinations(first, steps) and is_row(steps, row)
+    invariant row.size >= 1 and steps[row[row.size - 1]].end == piece_count
+    invariant if row.size == 1 { row[0] == steps.size - 1 }
+    decreases row.size
+
     var pairs = add_pairs(edit steps, row)
     if row.size % 2 == 1 { pairs.push(row[row.size - 1]) }
     row = pairs
@@ -39,6 +54,8 @@ pub fn Plan.reduction(piece_count: Size) -> Plan {
 
 // Lists each piece, independently of the others.
 pub fn Plan.collection(piece_count: Size) -> Plan {
+  claim result.is_collection(piece_count)
+
   steps = List.filled_by(piece_count, piece => Step {
     work: :list(piece, none),
     start: piece,
@@ -52,11 +69,16 @@ pub fn Plan.collection(piece_count: Size) -> Plan {
 // from there. Nothing comes after the last piece, so it needs no total.
 pub fn Plan.scan(piece_count: Size) -> Plan {
   require piece_count >= 1
+  claim result.is_scan(piece_count)
 
   var steps = List<Step>()
   totals = add_totals(edit steps, piece_count - 1)
   prefixes = add_prefixes(edit steps, totals)
+  spec first = steps
   for piece in 0..piece_count {
+    invariant steps.size == first.size + piece and first.is_prefix_of(steps) and are_sound(steps)
+    invariant every done in 0..piece { scans(steps[first.size + done], done, first.size) }
+
     before: Size? = if piece == 0 { none } else { prefixes[piece - 1] }
     steps.push(Step { work: :list(piece, before), start: piece, end: piece + 1 })
   }
@@ -68,8 +90,18 @@ pub fn Plan.scan(piece_count: Size) -> Plan {
 // some pieces from the first one on, in order and with no gap.
 
 fn add_totals(edit steps: List<Step>, piece_count: Size) -> List<Size> {
+  proved require steps.is_empty()
+  claim are_totals(steps) and is_row(steps, result) and stay_within(steps, piece_count)
+  claim result.size == piece_count and steps.size == piece_count
+  claim every piece in 0..piece_count { result[piece] == piece and steps[piece].end == piece + 1 }
+
   var row = List<Size>()
   for piece in 0..piece_count {
+    invariant steps.size == piece and row.size == piece
+    invariant every done in 0..piece {
+      row[done] == done and steps[done] == Step { work: :total(done), start: done, end: done + 1 }
+    }
+
     row.push(steps.size)
     steps.push(Step { work: :total(piece), start: piece, end: piece + 1 })
   }
@@ -79,8 +111,23 @@ fn add_totals(edit steps: List<Step>, piece_count: Size) -> List<Size> {
 
 // Combines a row's steps two by two, and leaves out an odd one at the end.
 fn add_pairs(edit steps: List<Step>, row: [Size]) -> List<Size> {
+  proved require are_totals(steps) and is_row(steps, row)
+  claim adds_combinations(old steps, steps) and is_row(steps, result)
+  claim result.size == row.size / 2 and steps.size == old steps.size + result.size
+  claim every at, pair in result {
+    pair == old steps.size + at and steps[pair].end == steps[row[2 * at + 1]].end
+  }
+
   var pairs = List<Size>()
   for at in 0..row.size / 2 {
+    invariant adds_combinations(old steps, steps)
+    invariant pairs.size == at and steps.size == old steps.size + at
+    invariant every done, pair in pairs {
+      pair == old steps.size + done
+        and steps[pair].start == steps[row[2 * done]].start
+        and steps[pair].end == steps[row[2 * done + 1]].end
+    }
+
     pairs.push(add_combine(edit steps, row[2 * at], row[2 * at + 1]))
   }
 
@@ -92,14 +139,23 @@ fn add_pairs(edit steps: List<Step>, row: [Size]) -> List<Size> {
 // Brent and Kung's scan, with at most two combinations for each step and chains of logarithmic
 // length.
 fn add_prefixes(edit steps: List<Step>, row: [Size]) -> List<Size> {
+  proved require are_totals(steps) and is_row(steps, row)
+  claim adds_combinations(old steps, steps)
+  claim result.size == row.size and steps.size <= old steps.size + 2 * row.size
+  claim every at, prefix in result { is_total(steps, prefix, 0, steps[row[at]].end) }
   decreases row.size
 
   if row.is_empty() { return [] }
   pairs = add_pairs(edit steps, row)
   pair_prefixes = add_prefixes(edit steps, pairs)
 
+  spec paired = steps
   var prefixes: List<Size> = [row[0]]
   for at in 1..row.size {
+    invariant adds_combinations(paired, steps)
+    invariant prefixes.size == at and steps.size == paired.size + (at - 1) / 2
+    invariant every done, prefix in prefixes { is_total(steps, prefix, 0, steps[row[done]].end) }
+
     prefix = if at % 2 == 1 {
       pair_prefixes[at / 2]
     } else {
@@ -113,6 +169,101 @@ fn add_prefixes(edit steps: List<Step>, row: [Size]) -> List<Size> {
 }
 
 fn add_combine(edit steps: List<Step>, left: Size, right: Size) -> Size {
+  proved require are_totals(steps) and left < steps.size and right < steps.size
+  proved require steps[left].end == steps[right].start
+  claim adds_combinations(old steps, steps)
+  claim result == old steps.size and steps.size == result + 1
+  claim is_total(steps, result, steps[left].start, steps[right].end)
+
   steps.push(Step { work: :combine(left, right), start: steps[left].start, end: steps[right].end })
   steps.size - 1
+}
+
+// The claims above are written in these terms.
+
+pub spec fn Step.needs(self, input: Int) -> Bool {
+  match @work {
+    :total(_) => false
+    :combine(left, right) => input == left or input == right
+    :list(_, before) => before is some(total) and input == total
+  }
+}
+
+// Step `number` totals exactly the pieces from `start` up to `end`.
+pub spec fn is_total(steps: [Step], number: Int, start: Int, end: Int) -> Bool {
+  0 <= number < steps.size
+    and steps[number].work is not :list(_, _)
+    and steps[number].start == start
+    and steps[number].end == end
+}
+
+// Each step needs only earlier ones, and only combines a total with what comes straight after it.
+pub spec fn are_sound(steps: [Step]) -> Bool {
+  every number, step in steps {
+    step.start < step.end and match step.work {
+      :total(piece) => step.start == piece and step.end == piece + 1
+      :combine(left, right) => left < number
+        and right < number
+        and is_total(steps, left, step.start, steps[right].start)
+        and is_total(steps, right, steps[left].end, step.end)
+      :list(piece, before) => step.start == piece
+        and step.end == piece + 1
+        and if before is some(total) { total < number and is_total(steps, total, 0, piece) }
+    }
+  }
+}
+
+// The answer is the total of all the pieces.
+pub spec fn Plan.is_reduction(self, piece_count: Int) -> Bool {
+  @answer_count == 1
+    and are_totals(@steps)
+    and stay_within(@steps, piece_count)
+    and is_total(@steps, @steps.size - 1, 0, piece_count)
+}
+
+// The answer lists each piece, in order.
+pub spec fn Plan.is_collection(self, piece_count: Int) -> Bool {
+  @answer_count == piece_count
+    and @steps.size == piece_count
+    and every piece, step in @steps { step.work is :list(listed, none) and listed == piece }
+}
+
+// The answer lists each piece, in order, and each one after the first carries on from a total.
+pub spec fn Plan.is_scan(self, piece_count: Int) -> Bool {
+  first = @steps.size - piece_count
+  @answer_count == piece_count
+    and piece_count <= @steps.size <= 4 * piece_count
+    and stay_within(@steps, piece_count - 1)
+    and every number, step in @steps {
+      if number < first { step.work is not :list(_, _) } else { scans(step, number - first, first) }
+    }
+}
+
+spec fn scans(step: Step, piece: Int, total_count: Int) -> Bool {
+  step.work is :list(listed, before)
+    and listed == piece
+    and if before is some(total) { total < total_count } else { piece == 0 }
+}
+
+spec fn are_totals(steps: [Step]) -> Bool {
+  are_sound(steps) and every step in steps { step.work is not :list(_, _) }
+}
+
+// Only the first `piece_count` pieces are totaled.
+spec fn stay_within(steps: [Step], piece_count: Int) -> Bool {
+  every step in steps {
+    if step.work is :total(piece) { piece < piece_count }
+  }
+}
+
+spec fn adds_combinations(before: [Step], after: [Step]) -> Bool {
+  before.is_prefix_of(after)
+    and are_totals(after)
+    and every number in before.size..after.size { after[number].work is :combine(_, _) }
+}
+
+spec fn is_row(steps: [Step], row: [Size]) -> Bool {
+  (every number in row { number < steps.size }) and every at, number in row {
+    steps[number].start == if at == 0 { 0 } else { steps[row[at - 1]].end }
+  }
 }
