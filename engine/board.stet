@@ -33,23 +33,47 @@ Unfinished is Shown {
 type Slot<V: Owned> = open | held(V) | spent
 
 pub type Board<V: Owned> {
-  run: Text,
+  pub readonly run: Text,
   pub readonly plan: Plan,
   users: List<List<Size>>,  // For each step, the steps that need its result.
   slots: List<Slot<V>>,
   pub readonly open_count: Size,
 }
+  claim @slots.size == @plan.steps.size and are_users(@plan, @users)
+  claim @open_count == @slots.count(slot => slot is :open)
+  // A result is never dropped while a job or the answer needs it.
+  claim every step, slot in @slots {
+    if slot is :spent {
+      step < @slots.size - @plan.answer_count
+        and every user in @users[step] { @slots[user] is not :open }
+    }
+  }
 
 pub fn Board.new(take run: Text, take plan: Plan) -> Board<V> {
+  claim result.run == old run and identical(result.plan, old plan)
+  claim every step in 0..result.plan.steps.size { not result.has_result(step) }
+
   count = plan.steps.size
   users = users_of(plan)
   Board { run, plan, users, slots: List.filled_by(count, _ => Slot<V>.open), open_count: count }
 }
 
 fn users_of(plan: Plan) -> List<List<Size>> {
+  claim are_users(plan, result)
+
   var users = List.filled(plan.steps.size, List<Size>())
   for number, step in plan.steps {
-    for input in step.inputs() { users[input].push(number) }
+    invariant are_users_below(plan, users, number)
+
+    inputs = step.inputs()
+    spec before = users
+    for at, input in inputs {
+      invariant users.size == before.size and every other, list in users {
+        list == if inputs[..at].has(other) { before[other] + [number] } else { before[other] }
+      }
+
+      users[input].push(number)
+    }
   }
 
   users
@@ -61,12 +85,23 @@ fn Board.is_done(self, step: Size) -> Bool { @slots[step] is not :open }
 
 // Whether a step has been released, and has no result yet.
 fn Board.is_ready(self, step: Size) -> Bool {
+  claim result == @awaits(step)
+
   not @is_done(step) and @plan.steps[step].inputs().all(input => @is_done(input))
 }
 
 pub fn Board.ready_steps(self) -> List<Size> {
+  claim is_rising(result) and every step: Size { result.has(step) == @awaits(step) }
+
+  // Until the run is finished, there's something to do.
+  claim result.is_empty() == (@open_count == 0)
+
+  proof if @slots.find_where(slot => slot is :open) is some(first) { prove @awaits(first) }
   var ready = List<Size>()
   for step in 0..@slots.size {
+    invariant is_rising(ready)
+      and every other: Size { ready.has(other) == (other < step and @awaits(other)) }
+
     if @is_ready(step) { ready.push(step) }
   }
 
@@ -75,12 +110,18 @@ pub fn Board.ready_steps(self) -> List<Size> {
 
 // Returns the result of a step that a ready step needs.
 pub fn Board.input(self, step: Size) -> read V {
+  claim @holds(step, result)
+
   :held(value) = @slots[step] else panic("a result is held until its users are done")
   value
 }
 
 // Returns the step that a result is for, if the board is waiting for that result.
 pub fn Board.awaited_step(self, id: JobId) -> Size fails Refusal {
+  claim succeeds == (id.run == @run and @awaits(id.number))
+  claim if succeeds { result == id.number }
+  claim (fails :duplicate) == (id.run == @run and @has_result(id.number))
+
   if id.run != @run or not 0 <= id.number < @slots.size { fail :unknown }
   if @is_done(id.number) { fail :duplicate }
   if not @is_ready(id.number) { fail :unknown }
@@ -89,6 +130,13 @@ pub fn Board.awaited_step(self, id: JobId) -> Size fails Refusal {
 
 // Stores a ready step's result, and returns the steps that it releases.
 pub fn Board.record(edit self, step: Size, take value: V) -> List<Size> {
+  proved require @awaits(step)
+  claim @follows(old self, step, old value)
+  claim is_rising(result)
+  claim every next: Size {
+    result.has(next) == (@awaits(next) and not (old self).awaits(next))
+  }
+
   @slots[step] = :held(value)
   @open_count -= 1
   for input in @plan.steps[step].inputs() {
@@ -100,6 +148,15 @@ pub fn Board.record(edit self, step: Size, take value: V) -> List<Size> {
 
 // Returns the results that make up the answer, in source order.
 pub fn Board.finish(take self) -> List<V> fails Unfinished {
+  spec board = old self
+  spec first = board.plan.steps.size - board.plan.answer_count
+
+  claim succeeds == every step in 0..board.plan.steps.size { board.has_result(step) }
+  claim if succeeds {
+    result.size == board.plan.answer_count
+      and every at, value in result { board.holds(first + at, value) }
+  }
+
   if @open_count > 0 { fail Unfinished { jobs_left: @open_count } }
 
   var slots = take @slots, answers = List<V>()
@@ -110,4 +167,57 @@ pub fn Board.finish(take self) -> List<V> fails Unfinished {
   }
 
   answers
+}
+
+// The claims above are written in these terms.
+
+pub spec fn Board.has_result(self, step: Int) -> Bool {
+  0 <= step < @slots.size and @slots[step] is not :open
+}
+
+// The step has no result yet, and each step that it needs has one.
+pub spec fn Board.awaits(self, step: Int) -> Bool {
+  0 <= step < @slots.size and not @has_result(step) and every input in 0..@slots.size {
+    if @plan.steps[step].needs(input) { @has_result(input) }
+  }
+}
+
+// The step's result, if it has one that isn't spent.
+pub spec fn Board.held(self, step: Int) -> V? {
+  if 0 <= step < @slots.size and @slots[step] is :held(value) { some(value) } else { none }
+}
+
+pub spec fn Board.holds(self, step: Int, value: V) -> Bool { identical(@held(step), some(value)) }
+
+// This board is `before` with one more result. Others may have been spent, but none has changed.
+pub spec fn Board.follows(self, before: Board<V>, step: Int, value: V) -> Bool {
+  @run == before.run
+    and identical(@plan, before.plan)
+    and @open_count == before.open_count - 1
+    and @holds(step, value)
+    and every other in 0..@slots.size {
+      other == step
+        or (@has_result(other) == before.has_result(other)
+          and (@held(other) is none or identical(@held(other), before.held(other))))
+    }
+}
+
+pub spec fn is_rising(steps: [Size]) -> Bool {
+  every later in 0..steps.size {
+    every earlier in 0..later { steps[earlier] < steps[later] }
+  }
+}
+
+spec fn are_users(plan: Plan, users: [List<Size>]) -> Bool {
+  are_users_below(plan, users, plan.steps.size)
+}
+
+spec fn are_users_below(plan: Plan, users: [List<Size>], limit: Int) -> Bool {
+  limit <= plan.steps.size and users.size == plan.steps.size and every step, list in users {
+    is_rising(list)
+      and (every user in list { user < limit and plan.steps[user].needs(step) })
+      and every user in 0..limit {
+        if plan.steps[user].needs(step) { list.has(user) }
+      }
+  }
 }
