@@ -3,7 +3,11 @@
 part of splitjobs
 
 // Coordinates the listing of the source S as values of type A.
-pub type Collection<S: Splittable, A: Owned> { pieces: List<S>, board: Board<List<A>> }
+pub type Collection<S: Splittable, A: Owned> {
+  internal readonly pieces: List<S>,
+  internal readonly board: Board<List<A>>,
+}
+  claim @board.plan.is_collection(@pieces.size)
 
 pub data CollectJob<S> { id: JobId, piece: S }
 
@@ -12,30 +16,70 @@ pub CollectJob<S: Bytes<For>> is Bytes
 
 // Don't use one name for two runs whose results could get mixed up.
 pub fn Collection.new(run: Str, take source: S, policy: Policy) -> Collection<S, A> {
+  claim identical(result.pieces, split(old source, policy)) and result.board.run == run
+  claim every step in 0..result.board.plan.steps.size { not result.board.has_result(step) }
+
   pieces = split(source, policy)
   Collection { board: Board.new(run, Plan.collection(pieces.size)), pieces }
 }
 
 // Returns each job that has no result yet. All of them are released from the start.
-pub fn Collection.jobs(self) -> List<CollectJob<S>> { @board.ready_steps().map(step => @job(step)) }
+pub fn Collection.jobs(self) -> List<CollectJob<S>> {
+  claim are_in_order(result.map(job => job.id)) and result.all(job => @is_due(job))
+  claim every step: Size {
+    if @board.awaits(step) { result.any(job => job.id.number == step) }
+  }
+
+  claim result.is_empty() == @is_finished()
+
+  @board.ready_steps().map(step => @job(step))
+}
 
 // Accepts a job's result, which never unblocks another job. A refusal changes nothing.
 pub fn Collection.accept(edit self, take done: JobResult<List<A>>) fails Refusal {
+  spec id = old done.id
+  spec before = (old self).board
+
+  claim succeeds == (id.run == before.run and before.awaits(id.number))
+  claim (fails :duplicate) == (id.run == before.run and before.has_result(id.number))
+  claim if fails {
+    identical(self, old self)
+  } else {
+    @board.follows(before, id.number, old done.value)
+  }
+
+  claim identical(@pieces, old @pieces)
+
   step = @board.awaited_step(done.id)
   _ = @board.record(step, take done.value)
 }
 
-pub fn Collection.is_finished(self) -> Bool { @board.open_count == 0 }
+pub fn Collection.is_finished(self) -> Bool {
+  claim result == @board.is_complete()
+
+  @board.open_count == 0
+}
 
 // Returns the values in source order.
 pub fn Collection.finish(take self) -> List<A> fails Unfinished { concatenated(@finish_in_parts()) }
 
 // Returns the same values as a list for each piece, which saves moving them all into one.
 pub fn Collection.finish_in_parts(take self) -> List<List<A>> fails Unfinished {
+  spec before = (old self).board
+
+  claim succeeds == before.is_complete()
+  claim if succeeds {
+    result.size == old @pieces.size
+      and every piece, values in result { before.holds(piece, values) }
+  }
+
   (take @board).finish()
 }
 
 fn Collection.job(self, step: Size) -> CollectJob<S> {
+  proved require @board.awaits(step)
+  claim result.id.number == step and @is_due(result)
+
   CollectJob { id: @board.id(step), piece: @pieces[@board.plan.steps[step].start] }
 }
 
@@ -50,8 +94,17 @@ pub fn CollectJob.run<S: Splittable, A: Owned, E>(
 }
 
 fn concatenated<A: Owned>(take parts: List<List<A>>) -> List<A> {
+  claim identical(result, (old parts).flat_map(part => part))
+
   var whole = List<A>()
   whole.reserve(parts.sum(part => part.size))
   for part in take parts { whole.append(part) }
   whole
+}
+
+// The run is waiting for this job, and the job holds its own piece.
+internal spec fn Collection.is_due(self, job: CollectJob<S>) -> Bool {
+  job.id.run == @board.run
+    and @board.awaits(job.id.number)
+    and identical(job.piece, @pieces[job.id.number])
 }

@@ -3,7 +3,11 @@
 part of splitjobs
 
 // Coordinates a reduction of the source S to a value of type A.
-pub type Reduction<S: Splittable, A: Owned + Copy> { pieces: List<S>, board: Board<Total<A>> }
+pub type Reduction<S: Splittable, A: Owned + Copy> {
+  internal readonly pieces: List<S>,
+  internal readonly board: Board<Total<A>>,
+}
+  claim @board.plan.is_reduction(@pieces.size)
 
 pub data ReduceJob<S, A> { id: JobId, work: ReduceWork<S, A> }
 
@@ -15,6 +19,9 @@ pub type ReduceWork<S, A> = total(piece: S) | combine(left: Total<A>, right: Tot
 // The run's name is how a result from another run is recognized, so don't use one name for two runs
 // whose results could get mixed up.
 pub fn Reduction.new(run: Str, take source: S, policy: Policy) -> Reduction<S, A> {
+  claim identical(result.pieces, split(old source, policy)) and result.board.run == run
+  claim every step in 0..result.board.plan.steps.size { not result.board.has_result(step) }
+
   pieces = split(source, policy)
   Reduction { board: Board.new(run, Plan.reduction(pieces.size)), pieces }
 }
@@ -22,27 +29,75 @@ pub fn Reduction.new(run: Str, take source: S, policy: Policy) -> Reduction<S, A
 // Returns each job that has been released and has no result yet. It changes nothing, so it also
 // makes the jobs again if a worker lost them.
 pub fn Reduction.jobs(self) -> List<ReduceJob<S, A>> {
+  claim are_in_order(result.map(job => job.id)) and result.all(job => @is_due(job))
+  claim every step: Size {
+    if @board.awaits(step) { result.any(job => job.id.number == step) }
+  }
+
+  claim result.is_empty() == @is_finished()
+
   @board.ready_steps().map(step => @job(step))
 }
 
 // Accepts a job's result, and returns the jobs that it unblocks. A refusal changes nothing.
 pub fn Reduction.accept(edit self, take done: JobResult<Total<A>>) -> List<ReduceJob<S, A>>
     fails Refusal {
+  spec id = old done.id
+  spec before = (old self).board
+
+  claim succeeds == (id.run == before.run and before.awaits(id.number))
+  claim (fails :duplicate) == (id.run == before.run and before.has_result(id.number))
+  claim if fails {
+    identical(self, old self)
+  } else {
+    @board.follows(before, id.number, old done.value)
+  }
+
+  claim identical(@pieces, old @pieces)
+
+  // It returns each job that has just become due, once, and no other.
+  claim if succeeds {
+    are_in_order(result.map(job => job.id))
+      and result.all(job => @is_due(job) and not before.awaits(job.id.number))
+      and every next: Size {
+        if @board.awaits(next) and not before.awaits(next) {
+          result.any(job => job.id.number == next)
+        }
+      }
+  }
+
   step = @board.awaited_step(done.id)
   released = @board.record(step, take done.value)
   released.map(next => @job(next))
 }
 
-pub fn Reduction.is_finished(self) -> Bool { @board.open_count == 0 }
+pub fn Reduction.is_finished(self) -> Bool {
+  claim result == @board.is_complete()
+
+  @board.open_count == 0
+}
 
 // Returns the answer, which is none if there were no values to combine.
 pub fn Reduction.finish(take self) -> A? fails Unfinished {
+  spec before = (old self).board
+
+  claim succeeds == before.is_complete()
+  claim if succeeds {
+    before.holds(
+      before.plan.steps.size - 1,
+      if result is some(answer) { :of(answer) } else { :empty },
+    )
+  }
+
   var totals = (take @board).finish()
   :of(answer) = totals.remove(0) else return none
   some(answer)
 }
 
 fn Reduction.job(self, step: Size) -> ReduceJob<S, A> {
+  proved require @board.awaits(step)
+  claim result.id.number == step and @is_due(result)
+
   work: ReduceWork<S, A> = match @board.plan.steps[step].work {
     :total(piece) => :total(@pieces[piece])
     :combine(left, right) => :combine(@board.input(left), @board.input(right))
@@ -86,4 +141,17 @@ pub fn ReduceJob.fold<S: Splittable, A: Owned + Copy, E>(
   }
 
   JobResult { id: @id, value }
+}
+
+// The run is waiting for this job, and the job holds the piece or the results that its step names.
+internal spec fn Reduction.is_due(self, job: ReduceJob<S, A>) -> Bool {
+  job.id.run == @board.run
+    and @board.awaits(job.id.number)
+    and match @board.plan.steps[job.id.number].work {
+      :total(piece) => job.work is :total(given) and identical(given, @pieces[piece])
+      :combine(left, right) => job.work is :combine(earlier, later)
+        and @board.holds(left, earlier)
+        and @board.holds(right, later)
+      :list(_, _) => false
+    }
 }

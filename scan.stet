@@ -5,10 +5,14 @@ part of splitjobs
 
 // Coordinates a prefix scan of the source S, with values of type A.
 pub type Scan<S: Splittable, A: Owned + Copy> {
-  start: Total<A>,
-  pieces: List<S>,
-  board: Board<ScanValue<A>>,
+  internal readonly start: Total<A>,
+  internal readonly pieces: List<S>,
+  internal readonly board: Board<ScanValue<A>>,
 }
+  claim @board.plan.is_scan(@pieces.size)
+  claim every number, step in @board.plan.steps {
+    if @board.held(number) is some(value) { (value is :running(_)) == (step.work is :list(_, _)) }
+  }
 
 pub data ScanJob<S, A> { id: JobId, work: ScanWork<S, A> }
 
@@ -27,6 +31,14 @@ pub type ScanValue<A> = total(Total<A>) | running(List<A>)
 // A start counts as one more value, in front of the source's. So a start of 0 turns the sizes 5, 3
 // into the offsets 0, 5, 8. Don't use one name for two runs whose results could get mixed up.
 pub fn Scan.new(run: Str, take source: S, policy: Policy, take start: A? = none) -> Scan<S, A> {
+  claim identical(result.pieces, split(old source, policy)) and result.board.run == run
+  claim every step in 0..result.board.plan.steps.size { not result.board.has_result(step) }
+  claim if old start is some(value) {
+    identical(result.start, Total.of(value))
+  } else {
+    result.start is :empty
+  }
+
   pieces = split(source, policy)
   first: Total<A> = if take start is some(value) { :of(value) } else { :empty }
   Scan { start: first, board: Board.new(run, Plan.scan(pieces.size)), pieces }
@@ -34,11 +46,47 @@ pub fn Scan.new(run: Str, take source: S, policy: Policy, take start: A? = none)
 
 // Returns each job that has been released and has no result yet. It changes nothing, so it also
 // makes the jobs again if a worker lost them.
-pub fn Scan.jobs(self) -> List<ScanJob<S, A>> { @board.ready_steps().map(step => @job(step)) }
+pub fn Scan.jobs(self) -> List<ScanJob<S, A>> {
+  claim are_in_order(result.map(job => job.id)) and result.all(job => @is_due(job))
+  claim every step: Size {
+    if @board.awaits(step) { result.any(job => job.id.number == step) }
+  }
+
+  claim result.is_empty() == @is_finished()
+
+  @board.ready_steps().map(step => @job(step))
+}
 
 // Accepts a job's result, and returns the jobs that it unblocks. A refusal changes nothing.
 pub fn Scan.accept(edit self, take done: JobResult<ScanValue<A>>) -> List<ScanJob<S, A>>
     fails Refusal {
+  spec id = old done.id
+  spec before = (old self).board
+
+  claim succeeds
+    == (id.run == before.run
+      and before.awaits(id.number)
+      and (old done.value is :running(_)) == (before.plan.steps[id.number].work is :list(_, _)))
+  claim (fails :duplicate) == (id.run == before.run and before.has_result(id.number))
+  claim if fails {
+    identical(self, old self)
+  } else {
+    @board.follows(before, id.number, old done.value)
+  }
+
+  claim identical(@pieces, old @pieces) and identical(@start, old @start)
+
+  // It returns each job that has just become due, once, and no other.
+  claim if succeeds {
+    are_in_order(result.map(job => job.id))
+      and result.all(job => @is_due(job) and not before.awaits(job.id.number))
+      and every next: Size {
+        if @board.awaits(next) and not before.awaits(next) {
+          result.any(job => job.id.number == next)
+        }
+      }
+  }
+
   step = @board.awaited_step(done.id)
 
   // No job that this run released can have given a result of the other kind.
@@ -48,7 +96,11 @@ pub fn Scan.accept(edit self, take done: JobResult<ScanValue<A>>) -> List<ScanJo
   released.map(next => @job(next))
 }
 
-pub fn Scan.is_finished(self) -> Bool { @board.open_count == 0 }
+pub fn Scan.is_finished(self) -> Bool {
+  claim result == @board.is_complete()
+
+  @board.open_count == 0
+}
 
 // Returns the start, if there is one, and then the total up to and including each value.
 pub fn Scan.finish(take self) -> List<A> fails Unfinished { concatenated(@finish_in_parts()) }
@@ -56,6 +108,20 @@ pub fn Scan.finish(take self) -> List<A> fails Unfinished { concatenated(@finish
 // Returns the same totals as a list for each piece, which saves moving them all into one. If
 // there's a start, it comes first, in a list of its own.
 pub fn Scan.finish_in_parts(take self) -> List<List<A>> fails Unfinished {
+  spec before = (old self).board
+  spec first = before.plan.steps.size - old @pieces.size
+  spec lead = if old @start is :empty { 0 } else { 1 }
+
+  claim succeeds == before.is_complete()
+  claim if succeeds {
+    result.size == lead + old @pieces.size
+      and (if old @start is :of(start) { identical(result[0], [start]) })
+      and every piece in 0..old @pieces.size {
+        before.held(first + piece) is some(:running(totals))
+          and identical(result[lead + piece], totals)
+      }
+  }
+
   answers = (take @board).finish()
   var parts = List<List<A>>()
   if take @start is :of(start) { parts.push([start]) }
@@ -68,6 +134,9 @@ pub fn Scan.finish_in_parts(take self) -> List<List<A>> fails Unfinished {
 }
 
 fn Scan.job(self, step: Size) -> ScanJob<S, A> {
+  proved require @board.awaits(step)
+  claim result.id.number == step and @is_due(result)
+
   work: ScanWork<S, A> = match @board.plan.steps[step].work {
     :total(piece) => :total(if piece == 0 { @start } else { :empty }, @pieces[piece])
     :combine(left, right) => :combine(@total(left), @total(right))
@@ -114,4 +183,26 @@ fn running_totals<S: Splittable, A: Owned + Copy, E>(
   })
 
   totals
+}
+
+// The run is waiting for this job, and the job holds the piece and the results that its step names.
+// Only the first piece's jobs carry on from the start.
+internal spec fn Scan.is_due(self, job: ScanJob<S, A>) -> Bool {
+  job.id.run == @board.run
+    and @board.awaits(job.id.number)
+    and match @board.plan.steps[job.id.number].work {
+      :total(piece) => job.work is :total(before, given)
+        and identical(given, @pieces[piece])
+        and if piece == 0 { identical(before, @start) } else { before is :empty }
+      :combine(left, right) => job.work is :combine(earlier, later)
+        and @board.holds(left, :total(earlier))
+        and @board.holds(right, :total(later))
+      :list(piece, input) => job.work is :scan(before, given)
+        and identical(given, @pieces[piece])
+        and if input is some(step) {
+          @board.holds(step, :total(before))
+        } else {
+          identical(before, @start)
+        }
+    }
 }

@@ -19,3 +19,10 @@ pub data JobResult<V> { id: JobId, value: V }
 
 pub JobResult<V: Json> is Json
 pub JobResult<V: Bytes<For>> is Bytes
+
+// No job is listed twice.
+spec fn are_in_order(ids: [JobId]) -> Bool {
+  every later in 0..ids.size {
+    every earlier in 0..later { ids[earlier].number < ids[later].number }
+  }
+}

@@ -151,7 +151,7 @@ pub fn Board.finish(take self) -> List<V> fails Unfinished {
   spec board = old self
   spec first = board.plan.steps.size - board.plan.answer_count
 
-  claim succeeds == every step in 0..board.plan.steps.size { board.has_result(step) }
+  claim succeeds == board.is_complete()
   claim if succeeds {
     result.size == board.plan.answer_count
       and every at, value in result { board.holds(first + at, value) }
@@ -173,6 +173,10 @@ pub fn Board.finish(take self) -> List<V> fails Unfinished {
 
 pub spec fn Board.has_result(self, step: Int) -> Bool {
   0 <= step < @slots.size and @slots[step] is not :open
+}
+
+pub spec fn Board.is_complete(self) -> Bool {
+  every step in 0..@slots.size { @has_result(step) }
 }
 
 // The step has no result yet, and each step that it needs has one.
