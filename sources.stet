@@ -18,9 +18,17 @@ pub trait Splittable: Owned + Copy {
   // is in the unit of `size`, and is strictly between 0 and the size. A source that can't be cut
   // returns none, and keeps all of its items.
   split_off(edit self, at: Count) -> Self?
+    claim identical(
+      (old self).contents(),
+      @contents() + if result is some(rest) { rest.contents() } else { [] },
+    )
 
   // Visits the items in order, and stops if `visit` fails.
   each<E>(self, visit: fn(Self.Item) fails E) fails E
+
+  // The items, which only proofs read. A source can leave this out, or give it to have its
+  // `split_off` proved not to lose or reorder any.
+  spec contents(self) -> [Self.Item] { [] }
 }
 
 // The integers from `start` up to `end`, which is left out.
@@ -51,6 +59,8 @@ pub Range is Splittable {
   fn each<E>(self, visit: fn(Int) fails E) fails E {
     for number in @start..@end { visit(number) }
   }
+
+  spec fn contents(self) -> [Int] { range_list(@start, @end) }
 }
 
 // The items of a list. All of its pieces share the list, so splitting copies no item.
@@ -87,4 +97,6 @@ pub Items<T: Owned> is Splittable {
   fn each<E>(self, visit: fn(T) fails E) fails E {
     for item in @list[@start..@end] { visit(item) }
   }
+
+  spec fn contents(self) -> [T] { @list[@start..@end] }
 }

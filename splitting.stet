@@ -14,6 +14,7 @@ pub type Policy =
 pub fn split<S: Splittable>(take source: S, policy: Policy) -> List<S> {
   claim result.size >= 1
   claim if policy is :pieces(most) { result.size <= most }
+  claim identical(contents_of(result), (old source).contents())
 
   wanted = match policy {
     :pieces(count) => count
@@ -29,6 +30,7 @@ pub fn split<S: Splittable>(take source: S, policy: Policy) -> List<S> {
 // the source misjudges its size or only ever cuts off one item.
 fn add_pieces<S: Splittable>(edit pieces: List<S>, take source: S, wanted: Positive) {
   claim old pieces.size < pieces.size <= old pieces.size + wanted
+  claim identical(contents_of(pieces), contents_of(old pieces) + (old source).contents())
   decreases wanted
 
   size = source.size()
@@ -40,4 +42,9 @@ fn add_pieces<S: Splittable>(edit pieces: List<S>, take source: S, wanted: Posit
   back = source.split_off(at) else return pieces.push(source)
   add_pieces(edit pieces, source, front_count)
   add_pieces(edit pieces, back, count - front_count)
+}
+
+// The items of these pieces, one piece after another.
+internal spec fn contents_of<S: Splittable>(pieces: [S]) -> [S.Item] {
+  pieces.flat_map(piece => piece.contents())
 }
