@@ -159,6 +159,8 @@ pub fn ScanJob.run<S: Splittable, A: Owned + Copy, E>(
   select: pure fn(S.Item) -> A? fails E,
   combine: pure fn(take A, A) -> A fails E,
 ) -> JobResult<ScanValue<A>> fails E {
+  claim if succeeds { result.id == @id }
+
   value: ScanValue<A> = match @work {
     :total(before, piece) => :total(total_of(before, piece, select, combine))
     :combine(left, right) => :total(combined(left, right, combine))
@@ -175,7 +177,10 @@ fn running_totals<S: Splittable, A: Owned + Copy, E>(
   combine: pure fn(take A, A) -> A fails E,
 ) -> List<A> fails E {
   var totals = List<A>(), total = before
+  spec first = total
   piece.each(item => {
+    invariant identical(total, if totals.last() is some(latest) { :of(latest) } else { first })
+
     value = select(item) else return
     next = replace(edit total, :empty).followed_by(value, combine)
     totals.push(next)

@@ -100,3 +100,151 @@ proof fn due_reduce_job_is_right<S: Splittable of Int>(
     neighbors_join(:empty, run.pieces, steps[left], steps[right])
   }
 }
+
+// Scans
+
+fn run_scan_job<S: Splittable of Int>(job: ScanJob<S, Int>) -> JobResult<ScanValue<Int>> {
+  claim result.id == job.id
+  claim if job.work is :total(before, piece) {
+    result.value is :total(total) and total == sequential_total(before, piece.contents())
+  }
+
+  claim if job.work is :combine(left, right) {
+    result.value is :total(total) and total == joined(left, right)
+  }
+
+  claim if job.work is :scan(before, piece) {
+    result.value is :running(totals) and totals == sequential_scan(before, piece.contents())
+  }
+
+  job.run(Functions.select, Functions.combine)
+}
+
+// The part of the sequential scan that belongs to one piece.
+spec fn piece_scan<S: Splittable of Int>(start: Total<Int>, pieces: [S], piece: Int) -> [Int] {
+  require 0 <= piece < pieces.size
+
+  sequential_scan(span_total(start, pieces, 0, piece), pieces[piece].contents())
+}
+
+spec fn is_right_value<S: Splittable of Int>(
+  run: Scan<S, Int>,
+  step: Step,
+  value: ScanValue<Int>,
+) -> Bool {
+  match value {
+    :total(total) => is_total_of(total, run.start, run.pieces, step)
+    :running(totals) =>
+      step.start < run.pieces.size and totals == piece_scan(run.start, run.pieces, step.start)
+  }
+}
+
+spec fn has_right_values<S: Splittable of Int>(run: Scan<S, Int>) -> Bool {
+  every number, step in run.board.plan.steps {
+    if run.board.held(number) is some(value) { is_right_value(run, step, value) }
+  }
+}
+
+spec fn is_right_scan_job<S: Splittable of Int>(run: Scan<S, Int>, job: ScanJob<S, Int>) -> Bool {
+  step = run.board.plan.steps.get(job.id.number) else return false
+  match job.work {
+    :total(before, piece) =>
+      is_total_of(sequential_total(before, piece.contents()), run.start, run.pieces, step)
+    :combine(left, right) => is_total_of(joined(left, right), run.start, run.pieces, step)
+    :scan(before, piece) => step.start < run.pieces.size
+      and sequential_scan(before, piece.contents()) == piece_scan(run.start, run.pieces, step.start)
+  }
+}
+
+proof fn due_scan_job_is_right<S: Splittable of Int>(run: Scan<S, Int>, job: ScanJob<S, Int>) {
+  require is_associative(), has_right_values(run), run.is_due(job)
+  claim is_right_scan_job(run, job)
+
+  steps = run.board.plan.steps
+  if steps[job.id.number].work is :combine(left, right) {
+    neighbors_join(run.start, run.pieces, steps[left], steps[right])
+  }
+}
+
+proof fn scans_continue(before: Total<Int>, front: [Int], back: [Int]) {
+  claim sequential_total(before, front + back)
+    == sequential_total(sequential_total(before, front), back)
+  claim sequential_scan(before, front + back)
+    == sequential_scan(before, front) + sequential_scan(sequential_total(before, front), back)
+
+  if back.size > 0 { scans_continue(before, front, back[..back.size - 1]) }
+}
+
+proof fn piece_scans_join<S: Splittable of Int>(
+  start: Total<Int>,
+  pieces: [S],
+  parts: [List<Int>],
+) {
+  require parts.size <= pieces.size
+  require every piece, part in parts { part == piece_scan(start, pieces, piece) }
+  claim parts.flat_map(part => part) == sequential_scan(start, contents_of(pieces[..parts.size]))
+
+  if parts.size > 0 {
+    last = parts.size - 1
+    piece_scans_join(start, pieces, parts[..last])
+    scans_continue(start, contents_of(pieces[..last]), pieces[last].contents())
+  }
+}
+
+fn finish_scan<S: Splittable of Int>(run: Scan<S, Int>) -> List<Int> {
+  spec lead = listed(run.start)
+
+  claim if succeeds and has_right_values(run) {
+    result == lead + sequential_scan(run.start, contents_of(run.pieces))
+  }
+
+  proof if run.finish_in_parts() returns parts and has_right_values(run) {
+    piece_scans_join(run.start, run.pieces, parts[lead.size..])
+  }
+
+  run.finish()
+}
+
+// Collections
+
+fn run_collect_job<S: Splittable of Int>(job: CollectJob<S>) -> JobResult<List<Int>> {
+  claim result.id == job.id and result.value == sequential_values(job.piece.contents())
+
+  job.run(Functions.select)
+}
+
+spec fn has_right_lists<S: Splittable of Int>(run: Collection<S, Int>) -> Bool {
+  every number, piece in run.pieces {
+    if run.board.held(number) is some(values) { values == sequential_values(piece.contents()) }
+  }
+}
+
+proof fn values_continue(front: [Int], back: [Int]) {
+  claim sequential_values(front + back) == sequential_values(front) + sequential_values(back)
+
+  if back.size > 0 { values_continue(front, back[..back.size - 1]) }
+}
+
+proof fn piece_values_join<S: Splittable of Int>(pieces: [S], parts: [List<Int>]) {
+  require parts.size <= pieces.size
+  require every piece, part in parts { part == sequential_values(pieces[piece].contents()) }
+  claim parts.flat_map(part => part) == sequential_values(contents_of(pieces[..parts.size]))
+
+  if parts.size > 0 {
+    last = parts.size - 1
+    piece_values_join(pieces, parts[..last])
+    values_continue(contents_of(pieces[..last]), pieces[last].contents())
+  }
+}
+
+fn finish_collection<S: Splittable of Int>(run: Collection<S, Int>) -> List<Int> {
+  claim if succeeds and has_right_lists(run) {
+    result == sequential_values(contents_of(run.pieces))
+  }
+
+  proof if run.finish_in_parts() returns parts and has_right_lists(run) {
+    piece_values_join(run.pieces, parts)
+  }
+
+  run.finish()
+}
