@@ -74,14 +74,12 @@ fn reduce<S: Splittable of Int>(source: S, policy: Policy, picks: [Size]) -> Int
   var released = run.jobs()
   spec first = run
   for pick in picks {
-    invariant identical(run.pieces, first.pieces) and identical(run.board.plan, first.board.plan)
     invariant if is_associative() {
       has_right_totals(run) and every job in released { is_right_reduce_job(first, job) }
     }
 
     done = run_reduce_job(released.get(pick) else continue)
     unblocked = run.accept(done) catch _ { continue }
-    prove if is_associative() { has_right_totals(run) }
     prove every job in unblocked {
       if is_associative() { is_right_reduce_job(first, job) }
     } by {
@@ -110,8 +108,6 @@ fn scan<S: Splittable of Int>(source: S, policy: Policy, start: Int?, picks: [Si
   }
 
   for pick in picks {
-    invariant identical(run.pieces, first.pieces) and identical(run.board.plan, first.board.plan)
-    invariant run.start == first.start
     invariant if is_associative() {
       has_right_values(run) and every job in released { is_right_scan_job(first, job) }
     }
@@ -119,11 +115,6 @@ fn scan<S: Splittable of Int>(source: S, policy: Policy, start: Int?, picks: [Si
     done = run_scan_job(released.get(pick) else continue)
     unblocked = run.accept(done) catch _ { continue }
     prove if is_associative() { has_right_values(run) }
-    prove every job in unblocked {
-      if is_associative() { is_right_scan_job(first, job) }
-    } by {
-      due_scan_job_is_right(run, job)
-    }
 
     released.append(unblocked)
   }

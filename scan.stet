@@ -179,6 +179,7 @@ fn running_totals<S: Splittable, A: Owned + Copy, E>(
   var totals = List<A>(), total = before
   spec first = total
   piece.each(item => {
+    // `total` repeats the last of `totals`, since reading that back would slow the loop by half.
     invariant identical(total, if totals.last() is some(latest) { :of(latest) } else { first })
 
     value = select(item) else return

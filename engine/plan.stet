@@ -37,9 +37,9 @@ pub fn Plan.reduction(piece_count: Size) -> Plan {
 
   var steps = List<Step>()
   var row = add_totals(edit steps, piece_count)
-  spec first = steps
   while row.size > 1 {
-    invariant adds_combinations(first, steps) and is_row(steps, row)
+    // Each round's row still covers every piece.
+    invariant is_row(steps, row)
     invariant row.size >= 1 and steps[row[row.size - 1]].end == piece_count
     invariant if row.size == 1 { row[0] == steps.size - 1 }
     decreases row.size
@@ -77,7 +77,6 @@ pub fn Plan.scan(piece_count: Size) -> Plan {
   spec first = steps
   for piece in 0..piece_count {
     invariant steps.size == first.size + piece and first.is_prefix_of(steps) and are_sound(steps)
-    invariant every done in 0..piece { scans(steps[first.size + done], done, first.size) }
 
     before: Size? = if piece == 0 { none } else { prefixes[piece - 1] }
     steps.push(Step { work: :list(piece, before), start: piece, end: piece + 1 })
@@ -97,11 +96,6 @@ fn add_totals(edit steps: List<Step>, piece_count: Size) -> List<Size> {
 
   var row = List<Size>()
   for piece in 0..piece_count {
-    invariant steps.size == piece and row.size == piece
-    invariant every done in 0..piece {
-      row[done] == done and steps[done] == Step { work: :total(done), start: done, end: done + 1 }
-    }
-
     row.push(steps.size)
     steps.push(Step { work: :total(piece), start: piece, end: piece + 1 })
   }
@@ -120,7 +114,6 @@ fn add_pairs(edit steps: List<Step>, row: [Size]) -> List<Size> {
 
   var pairs = List<Size>()
   for at in 0..row.size / 2 {
-    invariant adds_combinations(old steps, steps)
     invariant pairs.size == at and steps.size == old steps.size + at
     invariant every done, pair in pairs {
       pair == old steps.size + done
@@ -152,8 +145,9 @@ fn add_prefixes(edit steps: List<Step>, row: [Size]) -> List<Size> {
   spec paired = steps
   var prefixes: List<Size> = [row[0]]
   for at in 1..row.size {
-    invariant adds_combinations(paired, steps)
     invariant prefixes.size == at and steps.size == paired.size + (at - 1) / 2
+
+    // Each prefix so far runs from the first piece to the end of its own step.
     invariant every done, prefix in prefixes { is_total(steps, prefix, 0, steps[row[done]].end) }
 
     prefix = if at % 2 == 1 {

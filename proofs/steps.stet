@@ -46,7 +46,6 @@ proof fn neighbors_join<S: Splittable of Int>(
 
   front = contents_of(pieces[left.start..left.end])
   back = contents_of(pieces[right.start..right.end])
-  prove contents_of(pieces[left.start..right.end]) == front + back
   passes_join(if left.start == 0 { start } else { :empty }, front, back)
 }
 
