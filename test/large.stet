@@ -1,0 +1,41 @@
+// Runs a million items in a hundred thousand pieces, and finishes the jobs in a random order.
+import random
+import splitjobs { Range, Reduction, Scan, range }
+
+const size = 1_000_000
+
+data Mismatch { name: Text }
+
+// The function x => scale * x + shift, modulo 2^64. Composing these is associative, and isn't
+// commutative.
+data Affine { scale: u64, shift: u64 }
+
+fn affine(n: Int) -> Affine { Affine { scale: u64(2 * n + 3), shift: u64(n * n) } }
+
+fn compose(first: Affine, then: Affine) -> Affine {
+  Affine { scale: then.scale *% first.scale, shift: then.scale *% first.shift +% then.shift }
+}
+
+fn main() {
+  var expected = [affine(0)].list()
+  for n in 1..size { expected.push(compose(expected[n - 1], affine(n))) }
+  var rng = random.new(7)
+
+  var reduction = Reduction<Range, Affine>.new("reduction", range(0, size), :piece_size(10))
+  var reduce_jobs = reduction.jobs()
+  while not reduce_jobs.is_empty() {
+    job = reduce_jobs.swap_remove(rng.below(reduce_jobs.size))
+    reduce_jobs.append(reduction.accept(job.run(n => affine(n), compose)))
+  }
+
+  if reduction.finish() != expected[size - 1] { fail Mismatch { name: "reduction" } }
+
+  var scan = Scan<Range, Affine>.new("scan", range(0, size), :piece_size(10))
+  var scan_jobs = scan.jobs()
+  while not scan_jobs.is_empty() {
+    job = scan_jobs.swap_remove(rng.below(scan_jobs.size))
+    scan_jobs.append(scan.accept(job.run(n => affine(n), compose)))
+  }
+
+  if scan.finish() != expected { fail Mismatch { name: "scan" } }
+}
