@@ -148,6 +148,8 @@ fn Scan.job(self, step: Size) -> ScanJob<S, A> {
 }
 
 fn Scan.total(self, step: Size) -> Total<A> {
+  proved require @board.held(step) is some(:total(_))
+
   :total(total) = @board.input(step) else panic("a step only needs totals")
   total
 }

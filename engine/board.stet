@@ -110,6 +110,7 @@ pub fn Board.ready_steps(self) -> List<Size> {
 
 // Returns the result of a step that a ready step needs.
 pub fn Board.input(self, step: Size) -> read V {
+  proved require @held(step) is not none
   claim @holds(step, result)
 
   :held(value) = @slots[step] else panic("a result is held until its users are done")
