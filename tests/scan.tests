@@ -128,3 +128,17 @@ test "a scan does about twice the sequential work" with Counted = Adding {} {
   expect 500 <= Counted.select.calls.size <= 2 * 500
   expect 499 <= Counted.combine.calls.size <= 2 * 500 + pieces
 }
+
+test "a new coordinator catches up from an earlier one's results" (order: List<u8>) {
+  var first = Scan<Range, Int>.new("sums", range(0, 20), :pieces(5))
+  var second = Scan<Range, Int>.new("sums", range(0, 20), :pieces(5))
+  var pending = first.jobs(), schedule = copy order
+  while pick(edit pending, edit schedule) is some(job) {
+    done = job.run(n => n, add)
+    unblocked = first.accept(done)
+    expect second.accept(done) == unblocked
+    pending.append(unblocked)
+  }
+
+  expect second.finish() == first.finish()
+}
