@@ -18,3 +18,14 @@
 5. I'm never left waiting: until there's an answer, there's a job to run.
 6. I never get an answer that leaves out a job.
 7. A scan costs me at most two passes over the source, and a few combinations for each piece.
+
+## Other rules
+- A result for a job that hasn't been released yet is refused as unknown. So is a scan's result of
+  the wrong kind, such as a list for a job that gives a total.
+- An empty source still has one piece, and so one job.
+- A range whose end isn't above its start is empty. One with more items than an Int can count is
+  the caller's mistake, and panics.
+- The same name, source and policy always give the same jobs. So a new coordinator accepts an
+  earlier one's results again, if they're given in the order in which they were accepted.
+- A reduction by `fold` answers `empty` for an empty source, and not none.
+- In a scan, an item that's filtered out has no running total.
