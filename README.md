@@ -61,13 +61,14 @@ The policy `:pieces(n)` makes up to n pieces, and `:piece_size(n)` makes as few 
 Jobs and results can be written with `json` or `bytes`, if S and A can. A job from `items` is written with only its own items.
 
 ## What's proved
-The proofs are checked for ranges and lists of Int, with Int values. They're about calls that return, and don't rule out a panic.
+The proofs are checked for ranges and lists of Int, with Int values.
 - For any `select` and any associative `combine`, the answer of a collection, a reduction or a scan is that of one sequential pass. That holds for every policy and every order of jobs, even if jobs are run again (proved.stet).
 - Splitting a range or a list doesn't lose, repeat or reorder an item.
 - A result is accepted exactly when it has the run's name, its job has been released and has no result yet, and in a scan it's of that job's kind. A refusal changes nothing.
 - `accept` returns each job that has just had its last input, once, and no other.
 - Until a run is finished, `jobs()` isn't empty. `finish()` fails exactly when some job has no result.
 - A scan has at most four jobs for each piece.
+- No result makes a coordinator panic, whatever its id, kind or value, and nor does a run over a range or a list. So the guards and calls of `panic` that `stet add` counts aren't reached. This leaves out panics in your own functions or source, a `range` with more items than an Int can count, and running out of room: memory, the stack (splitting and planning recurse at most 64 deep), or an Int's room to count the answer's values.
 
 ## What's only tested
 `fold`, other types of value, sources of your own, even piece sizes, JSON and bytes, and workers that race. So is a scan's cost: it calls `select` at most twice for each item, and `combine` at most twice for each item and once more for each piece.

@@ -31,6 +31,7 @@ pub fn Collection.jobs(self) -> List<CollectJob<S>> {
   }
 
   claim result.is_empty() == @is_finished()
+  claim never panics
 
   @board.ready_steps().map(step => @job(step))
 }
@@ -49,6 +50,7 @@ pub fn Collection.accept(edit self, take done: JobResult<List<A>>) fails Refusal
   }
 
   claim identical(@pieces, old @pieces)
+  claim never panics
 
   step = @board.awaited_step(done.id)
   _ = @board.record(step, take done.value)
@@ -61,12 +63,18 @@ pub fn Collection.is_finished(self) -> Bool {
 }
 
 // Returns the values in source order.
-pub fn Collection.finish(take self) -> List<A> fails Unfinished { concatenated(@finish_in_parts()) }
+pub fn Collection.finish(take self) -> List<A> fails Unfinished {
+  claim succeeds == (old self).board.is_complete()
+  claim never panics except [prelude.Slice.sum]  // It counts the values, to make room for them.
+
+  concatenated(@finish_in_parts())
+}
 
 // Returns the same values as a list for each piece, which saves moving them all into one.
 pub fn Collection.finish_in_parts(take self) -> List<List<A>> fails Unfinished {
   spec before = (old self).board
 
+  claim never panics
   claim succeeds == before.is_complete()
   claim if succeeds {
     result.size == old @pieces.size

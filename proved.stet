@@ -2,6 +2,9 @@
 //
 // Each law is a function that drives the real coordinator and runs the real jobs. `picks` chooses
 // each next job from all that have ever been released, so it covers every order, and repeats too.
+//
+// No run panics, with two exceptions that are for want of room. Splitting and planning recurse, and
+// halve their work at each level, and `finish` adds up the sizes of the answer's parts.
 
 part proofs/steps
 
@@ -70,6 +73,8 @@ fn reduce<S: Splittable of Int>(source: S, policy: Policy, picks: [Size]) -> Int
     as_total(result) == sequential_total(:empty, source.contents())
   }
 
+  claim never panics except ["deep recursion"]
+
   var run = Reduction<S, Int>.new("run", source, policy)
   var released = run.jobs()
   spec first = run
@@ -98,6 +103,8 @@ fn scan<S: Splittable of Int>(source: S, policy: Policy, start: Int?, picks: [Si
     result == listed(as_total(start)) + sequential_scan(as_total(start), source.contents())
   }
 
+  claim never panics except ["deep recursion", prelude.Slice.sum]
+
   var run = Scan<S, Int>.new("run", source, policy, start)
   var released = run.jobs()
   spec first = run
@@ -125,6 +132,7 @@ fn scan<S: Splittable of Int>(source: S, policy: Policy, start: Int?, picks: [Si
 // A collection's answer is the values of one sequential pass.
 fn collect<S: Splittable of Int>(source: S, policy: Policy, picks: [Size]) -> List<Int> {
   claim if succeeds { result == sequential_values(source.contents()) }
+  claim never panics except ["deep recursion", prelude.Slice.sum]
 
   var run = Collection<S, Int>.new("run", source, policy)
   released = run.jobs()

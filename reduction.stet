@@ -35,6 +35,7 @@ pub fn Reduction.jobs(self) -> List<ReduceJob<S, A>> {
   }
 
   claim result.is_empty() == @is_finished()
+  claim never panics
 
   @board.ready_steps().map(step => @job(step))
 }
@@ -54,6 +55,7 @@ pub fn Reduction.accept(edit self, take done: JobResult<Total<A>>) -> List<Reduc
   }
 
   claim identical(@pieces, old @pieces)
+  claim never panics
 
   // It returns each job that has just become due, once, and no other.
   claim if succeeds {
@@ -81,6 +83,7 @@ pub fn Reduction.is_finished(self) -> Bool {
 pub fn Reduction.finish(take self) -> A? fails Unfinished {
   spec before = (old self).board
 
+  claim never panics
   claim succeeds == before.is_complete()
   claim if succeeds {
     before.holds(

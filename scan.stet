@@ -53,6 +53,7 @@ pub fn Scan.jobs(self) -> List<ScanJob<S, A>> {
   }
 
   claim result.is_empty() == @is_finished()
+  claim never panics
 
   @board.ready_steps().map(step => @job(step))
 }
@@ -75,6 +76,7 @@ pub fn Scan.accept(edit self, take done: JobResult<ScanValue<A>>) -> List<ScanJo
   }
 
   claim identical(@pieces, old @pieces) and identical(@start, old @start)
+  claim never panics
 
   // It returns each job that has just become due, once, and no other.
   claim if succeeds {
@@ -103,7 +105,12 @@ pub fn Scan.is_finished(self) -> Bool {
 }
 
 // Returns the start, if there is one, and then the total up to and including each value.
-pub fn Scan.finish(take self) -> List<A> fails Unfinished { concatenated(@finish_in_parts()) }
+pub fn Scan.finish(take self) -> List<A> fails Unfinished {
+  claim succeeds == (old self).board.is_complete()
+  claim never panics except [prelude.Slice.sum]  // It counts the values, to make room for them.
+
+  concatenated(@finish_in_parts())
+}
 
 // Returns the same totals as a list for each piece, which saves moving them all into one. If
 // there's a start, it comes first, in a list of its own.
@@ -112,6 +119,7 @@ pub fn Scan.finish_in_parts(take self) -> List<List<A>> fails Unfinished {
   spec first = before.plan.steps.size - old @pieces.size
   spec lead = if old @start is :empty { 0 } else { 1 }
 
+  claim never panics
   claim succeeds == before.is_complete()
   claim if succeeds {
     result.size == lead + old @pieces.size

@@ -52,6 +52,7 @@ pub type Board<V: Owned> {
 pub fn Board.new(take run: Text, take plan: Plan) -> Board<V> {
   claim result.run == old run and identical(result.plan, old plan)
   claim every step in 0..result.plan.steps.size { not result.has_result(step) }
+  claim never panics
 
   count = plan.steps.size
   users = users_of(plan)
@@ -85,7 +86,9 @@ fn Board.is_done(self, step: Size) -> Bool { @slots[step] is not :open }
 
 // Whether a step has been released, and has no result yet.
 fn Board.is_ready(self, step: Size) -> Bool {
+  proved require step < @slots.size
   claim result == @awaits(step)
+  claim never panics
 
   not @is_done(step) and @plan.steps[step].inputs().all(input => @is_done(input))
 }
@@ -138,13 +141,39 @@ pub fn Board.record(edit self, step: Size, take value: V) -> List<Size> {
     result.has(next) == (@awaits(next) and not (old self).awaits(next))
   }
 
+  claim never panics
+
   @slots[step] = :held(value)
   @open_count -= 1
   for input in @plan.steps[step].inputs() {
+    // Spending a result doesn't change which steps are done.
+    invariant @slots.size == old @slots.size and every other, slot in @slots {
+      (slot is :open) == (other != step and (old @slots)[other] is :open)
+    }
+
+    prove every user in @users[input] { user < @slots.size }
     if @users[input].all(user => @is_done(user)) { @slots[input] = :spent }
   }
 
-  @users[step].filter(user => @is_ready(user))
+  // Only a step that needs this result can have been released by it.
+  prove every next: Size {
+    if @awaits(next) { (old self).awaits(next) != @plan.steps[next].needs(step) }
+  } by {
+    prove every other: Int {
+      @has_result(other) == (other == step or (old self).has_result(other))
+    }
+  }
+
+  prove every next: Size {
+    @users[step].has(next) == (next < @slots.size and @plan.steps[next].needs(step))
+  }
+
+  released = @users[step].filter(user => @is_ready(user))
+  prove every next: Size {
+    released.has(next) == (@users[step].has(next) and @awaits(next))
+  }
+
+  released
 }
 
 // Returns the results that make up the answer, in source order.

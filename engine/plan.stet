@@ -34,6 +34,7 @@ pub fn Step.inputs(self) -> List<Size> {
 pub fn Plan.reduction(piece_count: Size) -> Plan {
   require piece_count >= 1
   claim result.is_reduction(piece_count)
+  claim never panics
 
   var steps = List<Step>()
   var row = add_totals(edit steps, piece_count)
@@ -55,6 +56,7 @@ pub fn Plan.reduction(piece_count: Size) -> Plan {
 // Lists each piece, independently of the others.
 pub fn Plan.collection(piece_count: Size) -> Plan {
   claim result.is_collection(piece_count)
+  claim never panics
 
   steps = List.filled_by(piece_count, piece => Step {
     work: :list(piece, none),
@@ -70,6 +72,7 @@ pub fn Plan.collection(piece_count: Size) -> Plan {
 pub fn Plan.scan(piece_count: Size) -> Plan {
   require piece_count >= 1
   claim result.is_scan(piece_count)
+  claim never panics except ["deep recursion"]  // Each level halves the row.
 
   var steps = List<Step>()
   totals = add_totals(edit steps, piece_count - 1)
