@@ -1,7 +1,7 @@
 // Laws about whole runs. This file is only here for its proofs, and users can't import it.
 //
-// Each law is a function that drives the real coordinator and runs the real jobs. `picks` chooses
-// each next job from all that have ever been released, so it covers every order, and repeats too.
+// Each law is a function that drives the real coordinator and runs the real jobs, by any list of
+// moves.
 //
 // No run panics, with two exceptions that are for want of room. Splitting and planning recurse, and
 // halve their work at each level, and `finish` adds up the sizes of the answer's parts.
@@ -19,6 +19,16 @@ pub port Functions {
   select(item: Int) pure -> Int?
   combine(left: Int, right: Int) pure -> Int
 }
+
+// What can happen next in a run whose results hold values of type V.
+pub type Move<V> =
+  | run(Size)            // Runs a job that was handed out at any time, even one that's done.
+  | ask_again            // Calls `jobs()`, as a caller does in each round, or when jobs were lost.
+  | stray(JobResult<V>)  // Offers any result at all, unless it has the id of a job that's due.
+
+pub type ReduceMove = Move<Total<Int>>
+pub type ScanMove = Move<ScanValue<Int>>
+pub type CollectMove = Move<List<Int>>
 
 spec fn is_associative() -> Bool {
   every a: Int {
@@ -68,7 +78,7 @@ spec fn listed(total: Total<Int>) -> [Int] {
 }
 
 // A reduction's answer is that of one sequential pass.
-fn reduce<S: Splittable of Int>(source: S, policy: Policy, picks: [Size]) -> Int? {
+fn reduce<S: Splittable of Int>(source: S, policy: Policy, moves: [ReduceMove]) -> Int? {
   claim if succeeds and is_associative() {
     as_total(result) == sequential_total(:empty, source.contents())
   }
@@ -78,27 +88,39 @@ fn reduce<S: Splittable of Int>(source: S, policy: Policy, picks: [Size]) -> Int
   var run = Reduction<S, Int>.new("run", source, policy)
   var released = run.jobs()
   spec first = run
-  for pick in picks {
+  for move in moves {
     invariant if is_associative() {
       has_right_totals(run) and every job in released { is_right_reduce_job(first, job) }
     }
 
-    done = run_reduce_job(released.get(pick) else continue)
-    unblocked = run.accept(done) catch _ { continue }
-    prove every job in unblocked {
+    due = match move {
+      :run(pick) => run.accept(run_reduce_job(released.get(pick) else continue)) catch _ {
+        continue
+      }
+      :ask_again => run.jobs()
+      :stray(done) if run.jobs().any(job => job.id == done.id) => continue
+      :stray(done) => run.accept(done) catch _ { continue }
+    }
+
+    prove every job in due {
       if is_associative() { is_right_reduce_job(first, job) }
     } by {
       due_reduce_job_is_right(run, job)
     }
 
-    released.append(unblocked)
+    released.append(due)
   }
 
   run.finish()
 }
 
 // A scan's answer is its start, and then the running totals of one sequential pass.
-fn scan<S: Splittable of Int>(source: S, policy: Policy, start: Int?, picks: [Size]) -> List<Int> {
+fn scan<S: Splittable of Int>(
+  source: S,
+  policy: Policy,
+  start: Int?,
+  moves: [ScanMove],
+) -> List<Int> {
   claim if succeeds and is_associative() {
     result == listed(as_total(start)) + sequential_scan(as_total(start), source.contents())
   }
@@ -114,33 +136,51 @@ fn scan<S: Splittable of Int>(source: S, policy: Policy, start: Int?, picks: [Si
     due_scan_job_is_right(run, job)
   }
 
-  for pick in picks {
+  for move in moves {
     invariant if is_associative() {
       has_right_values(run) and every job in released { is_right_scan_job(first, job) }
     }
 
-    done = run_scan_job(released.get(pick) else continue)
-    unblocked = run.accept(done) catch _ { continue }
-    prove if is_associative() { has_right_values(run) }
+    due = match move {
+      :run(pick) => run.accept(run_scan_job(released.get(pick) else continue)) catch _ { continue }
+      :ask_again => run.jobs()
+      :stray(done) if run.jobs().any(job => job.id == done.id) => continue
+      :stray(done) => run.accept(done) catch _ { continue }
+    }
 
-    released.append(unblocked)
+    prove if is_associative() { has_right_values(run) }
+    prove every job in due {
+      if is_associative() { is_right_scan_job(first, job) }
+    } by {
+      due_scan_job_is_right(run, job)
+    }
+
+    released.append(due)
   }
 
   finish_scan(run)
 }
 
 // A collection's answer is the values of one sequential pass.
-fn collect<S: Splittable of Int>(source: S, policy: Policy, picks: [Size]) -> List<Int> {
+fn collect<S: Splittable of Int>(source: S, policy: Policy, moves: [CollectMove]) -> List<Int> {
   claim if succeeds { result == sequential_values(source.contents()) }
   claim never panics except ["deep recursion", prelude.Slice.sum]
 
   var run = Collection<S, Int>.new("run", source, policy)
-  released = run.jobs()
+  var released = run.jobs()
   spec pieces = run.pieces
-  for pick in picks {
+  for move in moves {
     invariant identical(run.pieces, pieces) and has_right_lists(run)
+    invariant every job in released {
+      pieces.get(job.id.number) is some(piece) and identical(job.piece, piece)
+    }
 
-    run.accept(run_collect_job(released.get(pick) else continue)) catch _ { continue }
+    match move {
+      :run(pick) => run.accept(run_collect_job(released.get(pick) else continue)) catch _ {}
+      :ask_again => released.append(run.jobs())
+      :stray(done) if run.jobs().any(job => job.id == done.id) => continue
+      :stray(done) => run.accept(done) catch _ {}
+    }
   }
 
   finish_collection(run)
@@ -148,26 +188,26 @@ fn collect<S: Splittable of Int>(source: S, policy: Policy, picks: [Size]) -> Li
 
 // A generic law is only proved for the types that it's called with.
 
-pub fn reduce_range(source: Range, policy: Policy, picks: [Size]) -> Int? {
-  reduce(source, policy, picks)
+pub fn reduce_range(source: Range, policy: Policy, moves: [ReduceMove]) -> Int? {
+  reduce(source, policy, moves)
 }
 
-pub fn reduce_list(source: Items<Int>, policy: Policy, picks: [Size]) -> Int? {
-  reduce(source, policy, picks)
+pub fn reduce_list(source: Items<Int>, policy: Policy, moves: [ReduceMove]) -> Int? {
+  reduce(source, policy, moves)
 }
 
-pub fn scan_range(source: Range, policy: Policy, start: Int?, picks: [Size]) -> List<Int> {
-  scan(source, policy, start, picks)
+pub fn scan_range(source: Range, policy: Policy, start: Int?, moves: [ScanMove]) -> List<Int> {
+  scan(source, policy, start, moves)
 }
 
-pub fn scan_list(source: Items<Int>, policy: Policy, start: Int?, picks: [Size]) -> List<Int> {
-  scan(source, policy, start, picks)
+pub fn scan_list(source: Items<Int>, policy: Policy, start: Int?, moves: [ScanMove]) -> List<Int> {
+  scan(source, policy, start, moves)
 }
 
-pub fn collect_range(source: Range, policy: Policy, picks: [Size]) -> List<Int> {
-  collect(source, policy, picks)
+pub fn collect_range(source: Range, policy: Policy, moves: [CollectMove]) -> List<Int> {
+  collect(source, policy, moves)
 }
 
-pub fn collect_list(source: Items<Int>, policy: Policy, picks: [Size]) -> List<Int> {
-  collect(source, policy, picks)
+pub fn collect_list(source: Items<Int>, policy: Policy, moves: [CollectMove]) -> List<Int> {
+  collect(source, policy, moves)
 }
