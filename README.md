@@ -63,6 +63,7 @@ Jobs and results can be written with `json` or `bytes`, if S and A can. A job fr
 ## What's proved
 The proofs are checked for ranges and lists of Int, with Int values.
 - For any `select` and any associative `combine`, the answer of a collection, a reduction or a scan is that of one sequential pass. That holds for every policy and every order of jobs, even if jobs are run again, `jobs()` is called at any point, or stray results arrive that aren't for a job that's due (proved.stet).
+- From any point in a run, running what `jobs()` returns in rounds comes to an end, with none of those results refused, and `finish()` then answers.
 - Splitting a range or a list doesn't lose, repeat or reorder an item.
 - A result is accepted exactly when it has the run's name, its job has been released and has no result yet, and in a scan it's of that job's kind. A refusal changes nothing.
 - `accept` returns each job that has just had its last input, once, and no other.

@@ -1,12 +1,13 @@
 // Laws about whole runs. This file is only here for its proofs, and users can't import it.
 //
-// Each law is a function that drives the real coordinator and runs the real jobs, by any list of
-// moves.
+// Each law is a function that drives the real coordinator and runs the real jobs. It makes any list
+// of moves, and then finishes the run in rounds, as README.md's threaded example does. That always
+// comes to an end, with the answer, and without a refusal in the rounds.
 //
 // No run panics, with two exceptions that are for want of room. Splitting and planning recurse, and
 // halve their work at each level, and `finish` adds up the sizes of the answer's parts.
 
-part proofs/steps
+part proofs/steps, proofs/rounds
 
 import ./engine/plan { Step }
 import ./splitjobs { Items, JobResult, Policy, Range, Splittable, Total, contents_of }
@@ -79,10 +80,12 @@ spec fn listed(total: Total<Int>) -> [Int] {
 
 // A reduction's answer is that of one sequential pass.
 fn reduce<S: Splittable of Int>(source: S, policy: Policy, moves: [ReduceMove]) -> Int? {
+  claim succeeds
   claim if succeeds and is_associative() {
     as_total(result) == sequential_total(:empty, source.contents())
   }
 
+  claim terminates
   claim never panics except ["deep recursion"]
 
   var run = Reduction<S, Int>.new("run", source, policy)
@@ -111,6 +114,7 @@ fn reduce<S: Splittable of Int>(source: S, policy: Policy, moves: [ReduceMove]) 
     released.append(due)
   }
 
+  reduce_in_rounds(edit run)
   run.finish()
 }
 
@@ -121,10 +125,12 @@ fn scan<S: Splittable of Int>(
   start: Int?,
   moves: [ScanMove],
 ) -> List<Int> {
+  claim succeeds
   claim if succeeds and is_associative() {
     result == listed(as_total(start)) + sequential_scan(as_total(start), source.contents())
   }
 
+  claim terminates
   claim never panics except ["deep recursion", prelude.Slice.sum]
 
   var run = Scan<S, Int>.new("run", source, policy, start)
@@ -158,12 +164,14 @@ fn scan<S: Splittable of Int>(
     released.append(due)
   }
 
+  scan_in_rounds(edit run)
   finish_scan(run)
 }
 
 // A collection's answer is the values of one sequential pass.
 fn collect<S: Splittable of Int>(source: S, policy: Policy, moves: [CollectMove]) -> List<Int> {
-  claim if succeeds { result == sequential_values(source.contents()) }
+  claim succeeds and result == sequential_values(source.contents())
+  claim terminates
   claim never panics except ["deep recursion", prelude.Slice.sum]
 
   var run = Collection<S, Int>.new("run", source, policy)
@@ -183,6 +191,7 @@ fn collect<S: Splittable of Int>(source: S, policy: Policy, moves: [CollectMove]
     }
   }
 
+  collect_the_rest(edit run)
   finish_collection(run)
 }
 

@@ -193,6 +193,7 @@ proof fn piece_scans_join<S: Splittable of Int>(
 fn finish_scan<S: Splittable of Int>(run: Scan<S, Int>) -> List<Int> {
   spec lead = listed(run.start)
 
+  claim succeeds == run.board.is_complete()
   claim if succeeds and has_right_values(run) {
     result == lead + sequential_scan(run.start, contents_of(run.pieces))
   }
@@ -237,6 +238,7 @@ proof fn piece_values_join<S: Splittable of Int>(pieces: [S], parts: [List<Int>]
 }
 
 fn finish_collection<S: Splittable of Int>(run: Collection<S, Int>) -> List<Int> {
+  claim succeeds == run.board.is_complete()
   claim if succeeds and has_right_lists(run) {
     result == sequential_values(contents_of(run.pieces))
   }

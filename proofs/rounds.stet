@@ -1,0 +1,90 @@
+// Finishes a run from any point, by running all of the jobs that are due until there are none.
+// Nothing here catches a refusal, so each `claim succeeds` says that a due job's result is
+// accepted, even after the others of its round.
+
+part of proved
+
+fn reduce_in_rounds<S: Splittable of Int>(edit run: Reduction<S, Int>) {
+  spec is_right = is_associative() and has_right_totals(old run)
+
+  claim succeeds and run.board.is_complete() and identical(run.pieces, old run.pieces)
+  claim if is_right { has_right_totals(run) }
+  claim terminates
+
+  while not run.is_finished() {
+    invariant identical(run.pieces, old run.pieces) and if is_right { has_right_totals(run) }
+    decreases run.board.open_count
+
+    jobs = run.jobs()
+    spec first = run
+    prove every job in jobs {
+      if is_right { is_right_reduce_job(first, job) }
+    } by {
+      due_reduce_job_is_right(run, job)
+    }
+
+    for at, job in jobs {
+      invariant identical(run.pieces, first.pieces) and identical(run.board.plan, first.board.plan)
+      invariant run.board.run == first.board.run
+      invariant run.board.open_count == first.board.open_count - at
+      invariant every later in at..jobs.size { run.board.awaits(jobs[later].id.number) }
+      invariant if is_right { has_right_totals(run) }
+
+      _ = run.accept(run_reduce_job(job))
+    }
+  }
+}
+
+fn scan_in_rounds<S: Splittable of Int>(edit run: Scan<S, Int>) {
+  spec is_right = is_associative() and has_right_values(old run)
+
+  claim succeeds and run.board.is_complete()
+  claim identical(run.pieces, old run.pieces) and run.start == old run.start
+  claim if is_right { has_right_values(run) }
+  claim terminates
+
+  while not run.is_finished() {
+    invariant identical(run.pieces, old run.pieces) and run.start == old run.start
+    invariant if is_right { has_right_values(run) }
+    decreases run.board.open_count
+
+    jobs = run.jobs()
+    spec first = run
+    prove every job in jobs {
+      if is_right { is_right_scan_job(first, job) }
+    } by {
+      due_scan_job_is_right(run, job)
+    }
+
+    for at, job in jobs {
+      invariant identical(run.pieces, first.pieces) and identical(run.board.plan, first.board.plan)
+      invariant run.board.run == first.board.run and run.start == first.start
+      invariant run.board.open_count == first.board.open_count - at
+      invariant every later in at..jobs.size { run.board.awaits(jobs[later].id.number) }
+      invariant if is_right { has_right_values(run) }
+
+      _ = run.accept(run_scan_job(job))
+    }
+  }
+}
+
+// A collection's jobs are all due at once, so it takes one round.
+fn collect_the_rest<S: Splittable of Int>(edit run: Collection<S, Int>) {
+  claim succeeds and run.board.is_complete() and identical(run.pieces, old run.pieces)
+  claim if has_right_lists(old run) { has_right_lists(run) }
+
+  jobs = run.jobs()
+  spec first = run
+  for at, job in jobs {
+    invariant identical(run.pieces, first.pieces) and identical(run.board.plan, first.board.plan)
+    invariant run.board.run == first.board.run
+    invariant every later in at..jobs.size { run.board.awaits(jobs[later].id.number) }
+    invariant every step in 0..run.pieces.size {
+      run.board.has_result(step) or jobs[at..].any(left => left.id.number == step)
+    }
+
+    invariant if has_right_lists(first) { has_right_lists(run) }
+
+    run.accept(run_collect_job(job))
+  }
+}
