@@ -50,7 +50,8 @@ Make one with `new(name, source, policy)`. S is the source's type, and A is the 
 ## Functions
 - `select` is the whole chain of maps and filters: it returns an item's value, or none to drop the item. To add a stage, call it from `select`, with `try` if it can drop an item. No list is built between stages. To go on from a scan or a collection, make `items(answer)` the next run's source.
 - `combine` has to be associative. It needn't be commutative or have an identity, since its first argument is always the earlier one.
-- Give all of a run's jobs the same functions. If one fails, `run` passes the failure on, and the job can be run again.
+- For `fold`, `combine(total, empty)` has to equal `total`, and adding an item to the second argument of `combine` has to give the same as adding it to the result. A histogram meets both.
+- Give all of a run's jobs the same functions. If one fails, `run` or `fold` passes the failure on, and the job can be run again.
 - A sum of floats can vary with the split, though not with the order in which jobs finish. Likewise, a sum of Ints that comes near their limits can overflow in one split and not in another.
 
 ## Sources and splitting
@@ -61,8 +62,9 @@ The policy `:pieces(n)` makes up to n pieces, and `:piece_size(n)` makes as few 
 Jobs and results can be written with `json` or `bytes`, if S and A can. A job from `items` is written with only its own items.
 
 ## What's proved
-The proofs are checked for ranges and lists of Int, with Int values.
+The proofs are checked for ranges and lists of Int, with Int values, and a list of Ints as a fold's total.
 - For any `select` and any associative `combine`, the answer of a collection, a reduction or a scan is that of one sequential pass. That holds for every policy and every order of jobs, even if jobs are run again, `jobs()` is called at any point, or stray results arrive that aren't for a job that's due (proved.stet).
+- In the same runs, a fold's answer is that of adding each item in turn to `empty`, if its functions meet the two conditions under Functions. It's never none.
 - From any point in a run, running what `jobs()` returns in rounds comes to an end, with none of those results refused, and `finish()` then answers.
 - Splitting a range or a list doesn't lose, repeat or reorder an item.
 - A result is accepted exactly when it has the run's name, its job has been released and has no result yet, and in a scan it's of that job's kind. A refusal changes nothing.
@@ -72,7 +74,7 @@ The proofs are checked for ranges and lists of Int, with Int values.
 - No result makes a coordinator panic, whatever its id, kind or value, and nor does a run over a range or a list. So the guards and calls of `panic` that `stet add` counts aren't reached. This leaves out panics in your own functions or source, a `range` with more items than an Int can count, and running out of room: memory, the stack (splitting and planning recurse at most 64 deep), or an Int's room to count the answer's values.
 
 ## What's only tested
-`fold`, other types of value, sources of your own, even piece sizes, JSON and bytes, and workers that race. So is a scan's cost: it calls `select` at most twice for each item, and `combine` at most twice for each item and once more for each piece.
+Other types of value, sources of your own, even piece sizes, JSON and bytes, and workers that race. So is a scan's cost: it calls `select` at most twice for each item, and `combine` at most twice for each item and once more for each piece.
 
 Nothing checks that `combine` is associative, or that a worker's result is the right value for its job.
 

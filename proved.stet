@@ -7,7 +7,7 @@
 // No run panics, with two exceptions that are for want of room. Splitting and planning recurse, and
 // halve their work at each level, and `finish` adds up the sizes of the answer's parts.
 
-part proofs/steps, proofs/rounds
+part proofs/steps, proofs/rounds, proofs/workers
 
 import ./engine/plan { Step }
 import ./splitjobs { Items, JobResult, Policy, Range, Splittable, Total, contents_of }
@@ -21,6 +21,16 @@ pub port Functions {
   combine(left: Int, right: Int) pure -> Int
 }
 
+// A fold's total is a list here, so that it can stand for a histogram or any other large value.
+pub type Tally = List<Int>
+
+// The user's functions for a fold. `added` is what `add` leaves in a total.
+pub port Folding {
+  empty() pure -> Tally
+  added(tally: Tally, item: Int) pure -> Tally
+  combine(left: Tally, right: Tally) pure -> Tally
+}
+
 // What can happen next in a run whose results hold values of type V.
 pub type Move<V> =
   | run(Size)            // Runs a job that was handed out at any time, even one that's done.
@@ -28,6 +38,7 @@ pub type Move<V> =
   | stray(JobResult<V>)  // Offers any result at all, unless it has the id of a job that's due.
 
 pub type ReduceMove = Move<Total<Int>>
+pub type FoldMove = Move<Total<Tally>>
 pub type ScanMove = Move<ScanValue<Int>>
 pub type CollectMove = Move<List<Int>>
 
@@ -37,6 +48,19 @@ spec fn is_associative() -> Bool {
       every c: Int {
         Functions.combine(Functions.combine(a, b), c)
           == Functions.combine(a, Functions.combine(b, c))
+      }
+    }
+  }
+}
+
+// What `fold` asks of its functions. Combining with `empty` changes nothing, and adding an item
+// gives the same before a combination as after it.
+spec fn suits_fold() -> Bool {
+  every left: Tally {
+    Folding.combine(left, Folding.empty()) == left and every right: Tally {
+      every item: Int {
+        Folding.combine(left, Folding.added(right, item))
+          == Folding.added(Folding.combine(left, right), item)
       }
     }
   }
@@ -70,6 +94,11 @@ spec fn sequential_values(items: [Int]) -> [Int] {
   if Functions.select(item) is some(value) { so_far + [value] } else { so_far }
 }
 
+spec fn sequential_fold(items: [Int]) -> Tally {
+  item = items.last() else return Folding.empty()
+  Folding.added(sequential_fold(items[..items.size - 1]), item)
+}
+
 spec fn as_total(value: Int?) -> Total<Int> {
   if value is some(number) { :of(number) } else { :empty }
 }
@@ -88,33 +117,56 @@ fn reduce<S: Splittable of Int>(source: S, policy: Policy, moves: [ReduceMove]) 
   claim terminates
   claim never panics except ["deep recursion"]
 
-  var run = Reduction<S, Int>.new("run", source, policy)
+  reduce_by(Combiner<S> {}, source, policy, moves)
+}
+
+// A fold's answer is that of adding each item in turn to `empty`. It's never none.
+fn fold<S: Splittable of Int>(source: S, policy: Policy, moves: [FoldMove]) -> Tally? {
+  claim succeeds
+    and result is some(tally)
+    and if suits_fold() { tally == sequential_fold(source.contents()) }
+  claim terminates
+  claim never panics except ["deep recursion"]
+
+  reduce_by(Folder<S> {}, source, policy, moves)
+}
+
+fn reduce_by<W: Worker>(
+  worker: W,
+  source: W.Source,
+  policy: Policy,
+  moves: [Move<Total<W.Value>>],
+) -> W.Value? {
+  claim succeeds
+    and worker.is_right(
+      if result is some(answer) { :of(answer) } else { :empty },
+      source.contents(),
+    )
+
+  var run = Reduction<W.Source, W.Value>.new("run", source, policy)
   var released = run.jobs()
   spec first = run
   for move in moves {
-    invariant if is_associative() {
-      has_right_totals(run) and every job in released { is_right_reduce_job(first, job) }
-    }
+    invariant identical(run.pieces, first.pieces) and identical(run.board.plan, first.board.plan)
+    invariant has_right_totals(worker, run)
+    invariant every job in released { is_right_reduce_job(worker, first, job) }
 
     due = match move {
-      :run(pick) => run.accept(run_reduce_job(released.get(pick) else continue)) catch _ {
-        continue
+      :run(pick) => {
+        done = run_reduce_job(worker, run, released.get(pick) else continue)
+        run.accept(done) catch _ { continue }
       }
       :ask_again => run.jobs()
       :stray(done) if run.jobs().any(job => job.id == done.id) => continue
       :stray(done) => run.accept(done) catch _ { continue }
     }
 
-    prove every job in due {
-      if is_associative() { is_right_reduce_job(first, job) }
-    } by {
-      due_reduce_job_is_right(run, job)
-    }
-
+    prove has_right_totals(worker, run)
+    prove every job in due { is_right_reduce_job(worker, first, job) }
     released.append(due)
   }
 
-  reduce_in_rounds(edit run)
+  reduce_in_rounds(worker, edit run)
   run.finish()
 }
 
@@ -203,6 +255,14 @@ pub fn reduce_range(source: Range, policy: Policy, moves: [ReduceMove]) -> Int? 
 
 pub fn reduce_list(source: Items<Int>, policy: Policy, moves: [ReduceMove]) -> Int? {
   reduce(source, policy, moves)
+}
+
+pub fn fold_range(source: Range, policy: Policy, moves: [FoldMove]) -> Tally? {
+  fold(source, policy, moves)
+}
+
+pub fn fold_list(source: Items<Int>, policy: Policy, moves: [FoldMove]) -> Tally? {
+  fold(source, policy, moves)
 }
 
 pub fn scan_range(source: Range, policy: Policy, start: Int?, moves: [ScanMove]) -> List<Int> {

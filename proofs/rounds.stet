@@ -4,23 +4,22 @@
 
 part of proved
 
-fn reduce_in_rounds<S: Splittable of Int>(edit run: Reduction<S, Int>) {
-  spec is_right = is_associative() and has_right_totals(old run)
+fn reduce_in_rounds<W: Worker>(worker: W, edit run: Reduction<W.Source, W.Value>) {
+  spec is_right = has_right_totals(worker, old run)
 
   claim succeeds and run.board.is_complete() and identical(run.pieces, old run.pieces)
-  claim if is_right { has_right_totals(run) }
+  claim if is_right { has_right_totals(worker, run) }
   claim terminates
 
   while not run.is_finished() {
-    invariant identical(run.pieces, old run.pieces) and if is_right { has_right_totals(run) }
+    invariant identical(run.pieces, old run.pieces)
+      and if is_right { has_right_totals(worker, run) }
     decreases run.board.open_count
 
     jobs = run.jobs()
     spec first = run
     prove every job in jobs {
-      if is_right { is_right_reduce_job(first, job) }
-    } by {
-      due_reduce_job_is_right(run, job)
+      if is_right { is_right_reduce_job(worker, first, job) }
     }
 
     for at, job in jobs {
@@ -28,9 +27,10 @@ fn reduce_in_rounds<S: Splittable of Int>(edit run: Reduction<S, Int>) {
       invariant run.board.run == first.board.run
       invariant run.board.open_count == first.board.open_count - at
       invariant every later in at..jobs.size { run.board.awaits(jobs[later].id.number) }
-      invariant if is_right { has_right_totals(run) }
+      invariant if is_right { has_right_totals(worker, run) }
 
-      _ = run.accept(run_reduce_job(job))
+      done = run_reduce_job(worker, run, job)
+      _ = run.accept(done)
     }
   }
 }

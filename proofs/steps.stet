@@ -60,43 +60,72 @@ spec fn is_total_of<S: Splittable of Int>(
 
 // Reductions
 
-spec fn reduce_value<S: Splittable of Int>(work: ReduceWork<S, Int>) -> Total<Int> {
-  match work {
-    :total(piece) => sequential_total(:empty, piece.contents())
-    :combine(left, right) => joined(left, right)
-  }
-}
-
-fn run_reduce_job<S: Splittable of Int>(job: ReduceJob<S, Int>) -> JobResult<Total<Int>> {
-  claim result.id == job.id and result.value == reduce_value(job.work)
-
-  job.run(Functions.select, Functions.combine)
-}
-
-spec fn has_right_totals<S: Splittable of Int>(run: Reduction<S, Int>) -> Bool {
-  every number, step in run.board.plan.steps {
-    if run.board.held(number) is some(total) { is_total_of(total, :empty, run.pieces, step) }
-  }
-}
-
-spec fn is_right_reduce_job<S: Splittable of Int>(
-  run: Reduction<S, Int>,
-  job: ReduceJob<S, Int>,
+spec fn is_right_total<W: Worker>(
+  worker: W,
+  total: Total<W.Value>,
+  pieces: [W.Source],
+  step: Step,
 ) -> Bool {
-  run.board.plan.steps.get(job.id.number) is some(step)
-    and is_total_of(reduce_value(job.work), :empty, run.pieces, step)
+  step.start <= step.end <= pieces.size
+    and worker.is_right(total, contents_of(pieces[step.start..step.end]))
 }
 
-proof fn due_reduce_job_is_right<S: Splittable of Int>(
-  run: Reduction<S, Int>,
-  job: ReduceJob<S, Int>,
-) {
-  require is_associative(), has_right_totals(run), run.is_due(job)
-  claim is_right_reduce_job(run, job)
+spec fn has_right_totals<W: Worker>(worker: W, run: Reduction<W.Source, W.Value>) -> Bool {
+  every number, step in run.board.plan.steps {
+    if run.board.held(number) is some(total) { is_right_total(worker, total, run.pieces, step) }
+  }
+}
 
+// The job holds its step's piece, or the right totals for its step's inputs.
+spec fn is_right_reduce_job<W: Worker>(
+  worker: W,
+  run: Reduction<W.Source, W.Value>,
+  job: ReduceJob<W.Source, W.Value>,
+) -> Bool {
   steps = run.board.plan.steps
-  if steps[job.id.number].work is :combine(left, right) {
-    neighbors_join(:empty, run.pieces, steps[left], steps[right])
+  step = steps.get(job.id.number) else return false
+  match job.work {
+    :total(given) => step.work is :total(piece) and identical(given, run.pieces[piece])
+    :combine(earlier, later) => step.work is :combine(left, right)
+      and is_right_total(worker, earlier, run.pieces, steps[left])
+      and is_right_total(worker, later, run.pieces, steps[right])
+  }
+}
+
+fn run_reduce_job<W: Worker>(
+  worker: W,
+  run: Reduction<W.Source, W.Value>,
+  job: ReduceJob<W.Source, W.Value>,
+) -> JobResult<Total<W.Value>> {
+  spec steps = run.board.plan.steps
+
+  claim result.id == job.id
+  claim if is_right_reduce_job(worker, run, job) {
+    is_right_total(worker, result.value, run.pieces, steps[job.id.number])
+  }
+
+  spec sides = sides_of(run.pieces, steps, job.id.number)
+  proof if is_right_reduce_job(worker, run, job) {
+    step = steps[job.id.number]
+    prove contents_of(run.pieces[step.start..step.end])
+      == if job.work is :total(piece) {
+        piece.contents()
+      } else {
+        contents_of(sides.front) + contents_of(sides.back)
+      }
+  }
+
+  work_on(worker, job, proof_only(sides))
+}
+
+spec fn sides_of<S: Splittable of Int>(pieces: [S], steps: [Step], number: Int) -> Sides<S> {
+  if steps.get(number) is some(step)
+      and step.work is :combine(left, _)
+      and steps.get(left) is some(first)
+      and step.start <= first.end <= step.end <= pieces.size {
+    Sides { front: pieces[step.start..first.end], back: pieces[first.end..step.end] }
+  } else {
+    Sides { front: [], back: [] }
   }
 }
 

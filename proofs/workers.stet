@@ -1,0 +1,94 @@
+// The ways to run a reduction's jobs. One proof of a whole run serves them all.
+
+part of proved
+
+// The pieces that a combination's two totals stand for.
+spec data Sides<S> { front: List<S>, back: List<S> }
+
+trait Worker: Owned + Copy {
+  type Source: Splittable of Int
+  type Value: Owned + Copy
+
+  // Whether this is the right total for these items.
+  spec is_right(self, total: Total<Self.Value>, items: [Int]) -> Bool
+
+  run(
+    self,
+    job: ReduceJob<Self.Source, Self.Value>,
+    sides: ProofOnly<Sides<Self.Source>>,
+  ) -> JobResult<Total<Self.Value>>
+    claim if job.work is :combine(left, right)
+        and @is_right(left, contents_of(sides.front))
+        and @is_right(right, contents_of(sides.back)) {
+          @is_right(result.value, contents_of(sides.front) + contents_of(sides.back))
+        }
+}
+
+// These claims aren't on the trait, where they'd have to hold for any source at all.
+fn work_on<W: Worker>(
+  worker: W,
+  job: ReduceJob<W.Source, W.Value>,
+  sides: ProofOnly<Sides<W.Source>>,
+) -> JobResult<Total<W.Value>> {
+  claim result.id == job.id
+  claim if job.work is :total(piece) { worker.is_right(result.value, piece.contents()) }
+  claim if job.work is :combine(left, right)
+      and worker.is_right(left, contents_of(sides.front))
+      and worker.is_right(right, contents_of(sides.back)) {
+    worker.is_right(result.value, contents_of(sides.front) + contents_of(sides.back))
+  }
+
+  worker.run(job, sides)
+}
+
+// Runs jobs by `run`.
+type Combiner<S> {}
+
+Combiner<S: Splittable of Int> is Worker {
+  Source = S
+  Value = Int
+
+  spec fn is_right(self, total: Total<Int>, items: [Int]) -> Bool {
+    if is_associative() { total == sequential_total(:empty, items) }
+  }
+
+  fn run(self, job: ReduceJob<S, Int>, sides: ProofOnly<Sides<S>>) -> JobResult<Total<Int>> {
+    proof if is_associative() {
+      passes_join(:empty, contents_of(sides.front), contents_of(sides.back))
+    }
+
+    job.run(Functions.select, Functions.combine)
+  }
+}
+
+// Runs jobs by `fold`.
+type Folder<S> {}
+
+Folder<S: Splittable of Int> is Worker {
+  Source = S
+  Value = Tally
+
+  spec fn is_right(self, total: Total<Tally>, items: [Int]) -> Bool {
+    total is :of(tally) and if suits_fold() { tally == sequential_fold(items) }
+  }
+
+  fn run(self, job: ReduceJob<S, Tally>, sides: ProofOnly<Sides<S>>) -> JobResult<Total<Tally>> {
+    proof if suits_fold() {
+      folds_join(contents_of(sides.front), contents_of(sides.back))
+    }
+
+    job.fold(
+      Folding.empty(),
+      (edit tally, item) => tally = Folding.added(tally, item),
+      (left, right) => Folding.combine(left, right),
+    )
+  }
+}
+
+proof fn folds_join(front: [Int], back: [Int]) {
+  require suits_fold()
+  claim Folding.combine(sequential_fold(front), sequential_fold(back))
+    == sequential_fold(front + back)
+
+  if back.size > 0 { folds_join(front, back[..back.size - 1]) }
+}
