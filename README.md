@@ -65,6 +65,7 @@ Jobs and results can be written with `json` or `bytes`, if S and A can. A job fr
 The proofs are checked for ranges and lists of Int, with Int values, and a list of Ints as a fold's total.
 - For any `select` and any associative `combine`, the answer of a collection, a reduction or a scan is that of one sequential pass. That holds for every policy and every order of jobs, even if jobs are run again, `jobs()` is called at any point, or stray results arrive that aren't for a job that's due (proved.stet).
 - In the same runs, a fold's answer is that of adding each item in turn to `empty`, if its functions meet the two conditions under Functions. It's never none.
+- A histogram of 256 bins that's built by `fold` counts each item once, in its own bin, for any way of choosing bins.
 - From any point in a run, running what `jobs()` returns in rounds comes to an end, with none of those results refused, and `finish()` then answers.
 - Splitting a range or a list doesn't lose, repeat or reorder an item.
 - A result is accepted exactly when it has the run's name, its job has been released and has no result yet, and in a scan it's of that job's kind. A refusal changes nothing.

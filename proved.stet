@@ -19,7 +19,10 @@ import ./splitjobs { Scan, ScanJob, ScanValue, ScanWork }
 pub port Functions {
   select(item: Int) pure -> Int?
   combine(left: Int, right: Int) pure -> Int
+  bin(item: Int) pure -> u8
 }
+
+pub type Histogram = [Int; 256]
 
 // A fold's total is a list here, so that it can stand for a histogram or any other large value.
 pub type Tally = List<Int>
@@ -39,6 +42,7 @@ pub type Move<V> =
 
 pub type ReduceMove = Move<Total<Int>>
 pub type FoldMove = Move<Total<Tally>>
+pub type HistogramMove = Move<Total<Histogram>>
 pub type ScanMove = Move<ScanValue<Int>>
 pub type CollectMove = Move<List<Int>>
 
@@ -99,6 +103,12 @@ spec fn sequential_fold(items: [Int]) -> Tally {
   Folding.added(sequential_fold(items[..items.size - 1]), item)
 }
 
+spec fn is_histogram_of(counts: Histogram, items: [Int]) -> Bool {
+  every bin in 0..256 {
+    counts[bin] == items.count(item => Functions.bin(item) == bin)
+  }
+}
+
 spec fn as_total(value: Int?) -> Total<Int> {
   if value is some(number) { :of(number) } else { :empty }
 }
@@ -129,6 +139,18 @@ fn fold<S: Splittable of Int>(source: S, policy: Policy, moves: [FoldMove]) -> T
   claim never panics except ["deep recursion"]
 
   reduce_by(Folder<S> {}, source, policy, moves)
+}
+
+// A histogram counts each item once, in its own bin. This assumes nothing about the functions.
+fn histogram<S: Splittable of Int>(
+  source: S,
+  policy: Policy,
+  moves: [HistogramMove],
+) -> Histogram? {
+  claim succeeds and result is some(counts) and is_histogram_of(counts, source.contents())
+  claim terminates
+
+  reduce_by(Counter<S> {}, source, policy, moves)
 }
 
 fn reduce_by<W: Worker>(
@@ -263,6 +285,14 @@ pub fn fold_range(source: Range, policy: Policy, moves: [FoldMove]) -> Tally? {
 
 pub fn fold_list(source: Items<Int>, policy: Policy, moves: [FoldMove]) -> Tally? {
   fold(source, policy, moves)
+}
+
+pub fn histogram_of_range(source: Range, policy: Policy, moves: [HistogramMove]) -> Histogram? {
+  histogram(source, policy, moves)
+}
+
+pub fn histogram_of_list(source: Items<Int>, policy: Policy, moves: [HistogramMove]) -> Histogram? {
+  histogram(source, policy, moves)
 }
 
 pub fn scan_range(source: Range, policy: Policy, start: Int?, moves: [ScanMove]) -> List<Int> {

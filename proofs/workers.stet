@@ -92,3 +92,30 @@ proof fn folds_join(front: [Int], back: [Int]) {
 
   if back.size > 0 { folds_join(front, back[..back.size - 1]) }
 }
+
+// Builds a histogram by `fold`, with real functions that count in place, as the demo's do.
+type Counter<S> {}
+
+Counter<S: Splittable of Int> is Worker {
+  Source = S
+  Value = Histogram
+
+  spec fn is_right(self, total: Total<Histogram>, items: [Int]) -> Bool {
+    total is :of(counts) and is_histogram_of(counts, items)
+  }
+
+  fn run(
+    self,
+    job: ReduceJob<S, Histogram>,
+    _sides: ProofOnly<Sides<S>>,
+  ) -> JobResult<Total<Histogram>> {
+    job.fold([0; 256], (edit counts, item) => counts[Functions.bin(item)] += 1, add_histograms)
+  }
+}
+
+fn add_histograms(take left: Histogram, right: Histogram) -> Histogram {
+  claim every bin in 0..256 { result[bin] == (old left)[bin] + right[bin] }
+
+  for bin in 0..256 { left[bin] += right[bin] }
+  left
+}
