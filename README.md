@@ -67,7 +67,7 @@ The proofs are checked for ranges and lists of Int, with Int values, and a list 
 - In the same runs, a fold's answer is that of adding each item in turn to `empty`, if its functions meet the two conditions under Functions. It's never none.
 - A histogram of 256 bins that's built by `fold` counts each item once, in its own bin, for any way of choosing bins.
 - From any point in a run, running what `jobs()` returns in rounds comes to an end, with none of those results refused, and `finish()` then answers.
-- Splitting a range or a list doesn't lose, repeat or reorder an item.
+- `range` and `items` hold exactly the items that they're given, and splitting them doesn't lose, repeat or reorder one.
 - A result is accepted exactly when it has the run's name, its job has been released and has no result yet, and in a scan it's of that job's kind. A refusal changes nothing.
 - `accept` returns each job that has just had its last input, once, and no other.
 - Until a run is finished, `jobs()` isn't empty. `finish()` fails exactly when some job has no result.

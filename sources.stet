@@ -40,6 +40,7 @@ pub Range is Json, Bytes
 // As in a `for` loop, the range is empty if `end` isn't above `start`.
 pub fn range(start: Int, end: Int) -> Range {
   require end - start <= Int.max_value()
+  claim result.contents() == range_list(start, end)
 
   Range { start, end: max(start, end) }
 }
@@ -68,6 +69,8 @@ pub type Items<T: Owned> { list: Frozen<List<T>>, start: Size, end: Size }
   where start <= end <= list.size
 
 pub fn items<T: Owned>(take list: List<T>) -> Items<T> {
+  claim identical(result.contents(), old list)
+
   end = list.size
   Items { list: Frozen.of(list), start: 0, end }
 }
@@ -78,8 +81,17 @@ Items<T: Owned + Equal> is Equal {
 
 // A piece is written as a list of just its own items, and not of all that it shares.
 pub Items<T: Owned + Copy> is StandIn {
-  fn stand_in(self) -> List<T> { copy @list[@start..@end] }
-  fn from_stand_in(take list: List<T>) -> Items<T>? { items(list) }
+  fn stand_in(self) -> List<T> {
+    claim identical(result, @contents())
+
+    copy @list[@start..@end]
+  }
+
+  fn from_stand_in(take list: List<T>) -> Items<T>? {
+    claim result is some(piece) and identical(piece.contents(), old list)
+
+    items(list)
+  }
 }
 
 pub Items<T: Owned> is Splittable {

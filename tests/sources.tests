@@ -1,9 +1,24 @@
+import sim
 import splitjobs { items, range }
+import tasks
 import ./helpers { listed }
 
 expect listed(range(-2, 3)) == [-2, -1, 0, 1, 2]
 expect listed(range(4, 4)).is_empty() and listed(range(4, -4)).is_empty()
-expect range(4, -4).size() == 0
+expect range(4, -4).size() == 0 and range(Int.max_value(), Int.min_value()).size() == 0
+
+test "a range with more items than an Int can count panics" {
+  sim.allow_panics(1)
+  (start, end) = each((-1, Int.max_value()), (Int.min_value(), 0))
+  expect tasks.isolated(() => range(start, end)) fails tasks.StopReport { .. }
+}
+
+test "two lists' pieces are equal when their items are" (left: List<Bool>, right: List<Bool>) {
+  var front = items(left + right)
+  back = front.split_off(left.size) else panic("the cut is inside the list")
+  expect front == items(left) and back == items(right)
+  expect (front == back) == (left == right)
+}
 
 test "a range is cut at the position that's asked for" {
   var front = range(10, 15)
