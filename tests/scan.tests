@@ -129,6 +129,25 @@ test "a scan does about twice the sequential work" with Counted = Adding {} {
   expect 499 <= Counted.combine.calls.size <= 2 * 500 + pieces
 }
 
+test "a scan visits no item more than twice, however it's cut" with Counted = Adding {} {
+  pieces = each(1..=21)
+  start: Int? = each(some(0), none)
+  _ = scanned<Range, Int>(
+    range(0, 20),
+    :pieces(pieces),
+    start,
+    [],
+    n => Counted.select(n),
+    Counted.combine,
+  )
+
+  for item in 0..20 {
+    expect 1 <= Counted.select.calls.count(call => call.args.number == item) <= 2
+  }
+
+  expect Counted.combine.calls.size <= 2 * 20 + pieces
+}
+
 test "a new coordinator catches up from an earlier one's results" (order: List<u8>) {
   var first = Scan<Range, Int>.new("sums", range(0, 20), :pieces(5))
   var second = Scan<Range, Int>.new("sums", range(0, 20), :pieces(5))

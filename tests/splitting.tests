@@ -1,4 +1,4 @@
-import splitjobs { Policy, items, range, split }
+import splitjobs { Count, Policy, items, range, split }
 import ./helpers { Erratic, listed }
 
 expect split(range(0, 10), :pieces(3)) == [range(0, 3), range(3, 6), range(6, 10)]
@@ -22,6 +22,21 @@ test "each policy gives the number of pieces that it says, of even sizes" {
 }
 
 fn is_even(sizes: [Int]) -> Bool { sizes.all(a => sizes.all(b => a - b <= 1)) }
+
+type PieceCount = Int where 1 <= it <= 300
+
+test "a range of any size gets even pieces" (size: Count, count: PieceCount) {
+  sizes = split(range(0, size), :pieces(count)).map(piece => piece.size())
+  expect sizes.size == count.clamp(1, max(size, 1)) and is_even(sizes)
+}
+
+test "a large source gets as many pieces as its policy says" {
+  policy: Policy = each(Policy.pieces(33_334), Policy.piece_size(3))
+  of_range = split(range(0, 100_000), policy).map(piece => piece.size())
+  of_list = split(items(List.filled(100_000, true)), policy).map(piece => piece.size())
+  expect of_range.size == 33_334 and of_range.min() == 2 and of_range.max() == 3
+  expect of_list == of_range
+}
 
 test "the widest range is split with no gap" {
   pieces = split(range(Int.min_value(), -1), :pieces(1000))
