@@ -20,6 +20,31 @@ test "a result is kept until the steps that need it are done, and no longer" {
   expect board.slots == [:spent, :spent, :held("c"), :held("ab"), :open]
 }
 
+type PieceCount = Int where 1 <= it <= 12
+
+test "in any order, a board holds just the results that are needed, and counts the rest" (
+  pieces: PieceCount,
+  is_scan: Bool,
+  picks: List<u8>,
+) {
+  plan = if is_scan { Plan.scan(pieces) } else { Plan.reduction(pieces) }
+  var board = Board<Int>.new("run", plan)
+  var left = List.filled_by(plan.steps.size, step => step)
+  for turn in 0..plan.steps.size {
+    expect board.finish() fails Unfinished { jobs_left } and jobs_left == left.size
+
+    ready = board.ready_steps()
+    step = ready[Int(picks.get(turn) else 0) % ready.size]
+    _ = board.record(step, step)
+    left.retain(other => other != step)
+    for done, slot in board.slots {
+      is_needed = done >= plan.steps.size - plan.answer_count
+        or left.any(user => plan.steps[user].inputs().has(done))
+      expect slot == if left.has(done) { :open } else if is_needed { :held(done) } else { :spent }
+    }
+  }
+}
+
 test "only a ready step of this run is awaited" {
   var board = three_pieces()
   _ = board.record(0, "a")

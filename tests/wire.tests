@@ -2,8 +2,8 @@
 import bytes
 import json
 import splitjobs {
-  CollectJob, Collection, Items, JobResult, Policy, Range, ReduceJob, Reduction, Scan, ScanJob,
-  ScanValue, Total, items, range,
+  CollectJob, Collection, Items, JobId, JobResult, Policy, Range, ReduceJob, Reduction, Scan,
+  ScanJob, ScanValue, Total, items, range,
 }
 import ./helpers { joined, label_unless_third }
 
@@ -83,6 +83,27 @@ test "a reduction of optional values goes through bytes and JSON" {
 test "a scan's jobs go through bytes too" {
   jobs = Scan<Range, Int>.new("scan", range(0, 9), :pieces(2), start: 5).jobs()
   expect bytes.try_decode<List<ScanJob<Range, Int>>>(bytes.encode(jobs)) == jobs
+}
+
+test "each kind of total and of a scan's result goes through bytes" (
+  total: JobResult<Total<Int?>>,
+  scanned: JobResult<ScanValue<Text>>,
+) {
+  expect bytes.try_decode<JobResult<Total<Int?>>>(bytes.encode(total)) == total
+  expect bytes.try_decode<JobResult<ScanValue<Text>>>(bytes.encode(scanned)) == scanned
+}
+
+test "a result that's cut short isn't read" {
+  done = JobResult { id: JobId { run: "run", number: 3 }, value: ScanValue<Int>.running([1, 20]) }
+  text = json.encode(done)
+  for size in 0..text.size {
+    expect json.try_decode<JobResult<ScanValue<Int>>>(text[..size]) is none
+  }
+
+  packed = bytes.encode(done)
+  for size in 0..packed.size {
+    expect bytes.try_decode<JobResult<ScanValue<Int>>>(packed[..size]) is none
+  }
 }
 
 expect items([1, 2]) != items([1, 3])
