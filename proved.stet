@@ -5,7 +5,8 @@
 // comes to an end, with the answer, and without a refusal in the rounds.
 //
 // No run panics, with two exceptions that are for want of room. Splitting and planning recurse, and
-// halve their work at each level, and `finish` adds up the sizes of the answer's parts.
+// halve their work at each level, and `finish` adds up the sizes of the answer's parts. A
+// histogram's law leaves panics out, since its own functions add with a guard.
 
 part proofs/steps, proofs/rounds, proofs/workers
 
@@ -24,7 +25,7 @@ pub port Functions {
 
 pub type Histogram = [Int; 256]
 
-// A fold's total is a list here, so that it can stand for a histogram or any other large value.
+// A fold's total is a list here, since `fold` is for totals that are large beside one item.
 pub type Tally = List<Int>
 
 // The user's functions for a fold. `added` is what `add` leaves in a total.
@@ -141,7 +142,7 @@ fn fold<S: Splittable of Int>(source: S, policy: Policy, moves: [FoldMove]) -> T
   reduce_by(Folder<S> {}, source, policy, moves)
 }
 
-// A histogram counts each item once, in its own bin. This assumes nothing about the functions.
+// A histogram counts each item once, in its own bin. That holds however bins are chosen.
 fn histogram<S: Splittable of Int>(
   source: S,
   policy: Policy,
@@ -153,6 +154,7 @@ fn histogram<S: Splittable of Int>(
   reduce_by(Counter<S> {}, source, policy, moves)
 }
 
+// The run behind the three laws above. The worker says how each job is run (proofs/workers.stet).
 fn reduce_by<W: Worker>(
   worker: W,
   source: W.Source,
@@ -229,6 +231,8 @@ fn scan<S: Splittable of Int>(
     }
 
     prove if is_associative() { has_right_values(run) }
+
+    // A job that's made from right results is right, and stays so after they've been dropped.
     prove every job in due {
       if is_associative() { is_right_scan_job(first, job) }
     } by {

@@ -12,8 +12,6 @@ fn reduce_in_rounds<W: Worker>(worker: W, edit run: Reduction<W.Source, W.Value>
   claim terminates
 
   while not run.is_finished() {
-    invariant identical(run.pieces, old run.pieces)
-      and if is_right { has_right_totals(worker, run) }
     decreases run.board.open_count
 
     jobs = run.jobs()
@@ -23,8 +21,6 @@ fn reduce_in_rounds<W: Worker>(worker: W, edit run: Reduction<W.Source, W.Value>
     }
 
     for at, job in jobs {
-      invariant identical(run.pieces, first.pieces) and identical(run.board.plan, first.board.plan)
-      invariant run.board.run == first.board.run
       invariant run.board.open_count == first.board.open_count - at
       invariant every later in at..jobs.size { run.board.awaits(jobs[later].id.number) }
       invariant if is_right { has_right_totals(worker, run) }
@@ -44,8 +40,6 @@ fn scan_in_rounds<S: Splittable of Int>(edit run: Scan<S, Int>) {
   claim terminates
 
   while not run.is_finished() {
-    invariant identical(run.pieces, old run.pieces) and run.start == old run.start
-    invariant if is_right { has_right_values(run) }
     decreases run.board.open_count
 
     jobs = run.jobs()
@@ -57,8 +51,6 @@ fn scan_in_rounds<S: Splittable of Int>(edit run: Scan<S, Int>) {
     }
 
     for at, job in jobs {
-      invariant identical(run.pieces, first.pieces) and identical(run.board.plan, first.board.plan)
-      invariant run.board.run == first.board.run and run.start == first.start
       invariant run.board.open_count == first.board.open_count - at
       invariant every later in at..jobs.size { run.board.awaits(jobs[later].id.number) }
       invariant if is_right { has_right_values(run) }
@@ -74,16 +66,11 @@ fn collect_the_rest<S: Splittable of Int>(edit run: Collection<S, Int>) {
   claim if has_right_lists(old run) { has_right_lists(run) }
 
   jobs = run.jobs()
-  spec first = run
   for at, job in jobs {
-    invariant identical(run.pieces, first.pieces) and identical(run.board.plan, first.board.plan)
-    invariant run.board.run == first.board.run
     invariant every later in at..jobs.size { run.board.awaits(jobs[later].id.number) }
     invariant every step in 0..run.pieces.size {
       run.board.has_result(step) or jobs[at..].any(left => left.id.number == step)
     }
-
-    invariant if has_right_lists(first) { has_right_lists(run) }
 
     run.accept(run_collect_job(job))
   }

@@ -92,6 +92,7 @@ spec fn is_right_reduce_job<W: Worker>(
   }
 }
 
+// Only the proof reads `run`. The job is run without it, as on a worker.
 fn run_reduce_job<W: Worker>(
   worker: W,
   run: Reduction<W.Source, W.Value>,
@@ -118,6 +119,7 @@ fn run_reduce_job<W: Worker>(
   work_on(worker, job, proof_only(sides))
 }
 
+// The pieces on each side of a step that combines two totals. Any other step has none.
 spec fn sides_of<S: Splittable of Int>(pieces: [S], steps: [Step], number: Int) -> Sides<S> {
   if steps.get(number) is some(step)
       and step.work is :combine(left, _)
