@@ -18,6 +18,8 @@
 5. I'm never left waiting: until there's an answer, there's a job to run.
 6. I never get an answer that leaves out a job.
 7. A scan costs me at most two passes over the source, and a few combinations for each piece.
+8. If one of my functions fails, its job fails the same way. It never gives a result instead.
+9. No result that I pass to a coordinator makes it panic, then or later.
 
 ## Other rules
 - A result for a job that hasn't been released yet is refused as unknown. So is a scan's result of

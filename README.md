@@ -62,21 +62,34 @@ The policy `:pieces(n)` makes up to n pieces, and `:piece_size(n)` makes as few 
 Jobs and results can be written with `json` or `bytes`, if S and A can. A job from `items` is written with only its own items.
 
 ## What's proved
-The proofs are checked for ranges and lists of Int, with Int values, and a list of Ints as a fold's total.
-- For any `select` and any associative `combine`, the answer of a collection, a reduction or a scan is that of one sequential pass. That holds for every policy and every order of jobs, even if jobs are run again, `jobs()` is called at any point, or stray results arrive that aren't for a job that's due (proved.stet).
-- In the same runs, a fold's answer is that of adding each item in turn to `empty`, if its functions meet the two conditions under Functions. It's never none.
-- A histogram of 256 bins that's built by `fold` counts each item once, in its own bin, for any way of choosing bins.
-- From any point in a run, running what `jobs()` returns in rounds comes to an end, with none of those results refused, and `finish()` then answers.
+The proofs are checked for ranges and lists of Int. The values are Ints, or for a fold, lists or arrays of Ints. They assume that your functions return, and don't fail.
+
+Of whole runs (proved.stet), for every policy and every order of jobs, even if jobs are run again, `jobs()` is called at any point, or results arrive that aren't for a job that's due:
+- For any `select` and any associative `combine`, the answer of a collection, a reduction or a scan is that of one sequential pass.
+- A fold's answer is never none. If its functions meet the two conditions above, it's what adding each item in turn to `empty` gives.
+- A histogram of 256 bins that's built by `fold` counts each item once, in its own bin, however the bins are chosen.
+- From any point, running what `jobs()` returns in rounds comes to an end. None of those results is refused, and `finish()` then answers. The proof runs a round's jobs one after another, and not on threads.
+
+Of single calls:
 - `range` and `items` hold exactly the items that they're given, and splitting them doesn't lose, repeat or reorder one.
 - A result is accepted exactly when it has the run's name, its job has been released and has no result yet, and in a scan it's of that job's kind. A refusal changes nothing.
 - `accept` returns each job that has just had its last input, once, and no other.
 - Until a run is finished, `jobs()` isn't empty. `finish()` fails exactly when some job has no result.
 - A scan has at most four jobs for each piece.
-- No result makes a coordinator panic, whatever its id, kind or value, and nor does a run over a range or a list. So the guards and calls of `panic` that `stet add` counts aren't reached. This leaves out panics in your own functions or source, a `range` with more items than an Int can count, and running out of room: memory, the stack (splitting and planning recurse at most 64 deep), or an Int's room to count the answer's values.
+
+Of panics:
+- `accept` and `jobs()` never panic, whatever id, kind or value a result has, and nor do `finish()` and `finish_in_parts()`.
+- Nor does making a coordinator over a range or a list, or running its jobs. So the guards and calls of `panic` that `stet add` counts stay in the code, but these calls never trip one.
+- That leaves out a panic in your own functions or source, and running out of room: memory, the stack (splitting and planning halve their work at each level of a recursion), or an Int to count the answer's values in. It's checked at run time that an Int can count a `range`'s items, and `range` panics if it can't.
 
 ## What's only tested
-Other types of value, sources of your own, even piece sizes, JSON and bytes, and workers that race. So is a scan's cost: it calls `select` at most twice for each item, and `combine` at most twice for each item and once more for each piece.
+- A job passes on the first failure of `select`, `add` or `combine`, and can then be run again.
+- Other types of value, sources of your own, and workers that race.
+- The sizes of pieces, and that a policy gets as many as it asks for.
+- JSON and bytes, including results that are cut short.
+- A result is freed once no job needs it, and `Unfinished` counts the jobs that are left.
+- A scan's cost: it calls `select` at most twice for each item, and `combine` at most twice for each item and once more for each piece.
 
-Nothing checks that `combine` is associative, or that a worker's result is the right value for its job.
+Nothing checks that `combine` is associative, that a fold's functions meet its conditions, or that a worker's result is the right value for its job.
 
 bench/main.stet times each kind of run against a plain loop, on 50 million items. On four cores, a sum or a histogram was three to four times as fast as the loop. A filter or a scan with cheap functions is limited by memory, and only beat the loop with `finish_in_parts`. Coordination costs under a microsecond for each job.
