@@ -16,3 +16,9 @@ test "the demo prints its offsets and primes, and refuses each second reply" {
   expect printed.contains("offsets [0, 7, 21, 27, 34]\n")
   expect printed.ends_with("primes [2, 3, 5, 7, 11, 13, 17, 19]\n")
 }
+
+// Files that were joined by `cat` can each begin with a byte order mark, which takes three bytes.
+// This text is cut just in front of one.
+test "a record that begins with a byte order mark has its whole size" {
+  expect record_offsets("ann,31\nbob,17\n\u{feff}cy,58\ndi,4\n") == [0, 7, 14, 23, 28]
+}
