@@ -55,7 +55,7 @@ Make one with `new(name, source, policy)`. S is the source's type, and A is the 
 - A sum of floats can vary with the split, though not with the order in which jobs finish. Likewise, a sum of Ints that comes near their limits can overflow in one split and not in another.
 
 ## Sources and splitting
-`range(start, end)` has the integers up to `end`, which is left out, and `items(list)` has a list's items, which its pieces share. For a type of your own, write `size`, `split_off` and `each` in a line for `Splittable`, as demo/lines.stet does.
+`range(start, end)` has the integers up to `end`, which is left out, and `items(list)` has a list's items, which its pieces share. For a type of your own, write `size`, `split_off` and `each` in a line for `Splittable`, as demo/lines.stet does. Its pieces have to give the same items wherever it's cut, and the package can't check that.
 
 The policy `:pieces(n)` makes up to n pieces, and `:piece_size(n)` makes as few as keep each within n items. Your own source may cut elsewhere or refuse to, which only makes the pieces uneven. A few pieces for each worker is usually enough.
 

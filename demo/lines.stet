@@ -3,9 +3,11 @@ import splitjobs { Count, Splittable }
 
 pub type Lines { text: Frozen<Text>, start: Size, end: Size }
 
+// A byte order mark at the start of the text isn't part of its first line.
 pub fn Lines.new(take text: Text) -> Lines {
   end = text.size
-  Lines { text: Frozen.of(text), start: 0, end }
+  start = end - text.trim_prefix("\u{feff}").size
+  Lines { text: Frozen.of(text), start, end }
 }
 
 pub Lines is Splittable {
@@ -24,7 +26,11 @@ pub Lines is Splittable {
     rest
   }
 
+  // A line has to be the same wherever the text is cut. So this splits the piece's bytes, since a
+  // Str's `lines` would drop a byte order mark from the start of each piece.
   fn each<E>(self, visit: fn(Str) fails E) fails E {
-    for line in @text[@start..@end].lines() { visit(line) }
+    for line in @text.bytes[@start..@end].lines() {
+      visit(line.utf8() else panic("a line ends between two characters"))
+    }
   }
 }
