@@ -11,7 +11,7 @@
 part proofs/steps, proofs/rounds, proofs/workers
 
 import ./engine/plan { Step }
-import ./splitjobs { Items, JobResult, Policy, Range, Splittable, Total, contents_of }
+import ./splitjobs { Items, JobResult, Policy, Range, Splittable, Total, contents_of, split }
 import ./splitjobs { CollectJob, Collection, ReduceJob, ReduceWork, Reduction }
 import ./splitjobs { Scan, ScanJob, ScanValue, ScanWork }
 
@@ -46,6 +46,12 @@ pub type FoldMove = Move<Total<Tally>>
 pub type HistogramMove = Move<Total<Histogram>>
 pub type ScanMove = Move<ScanValue<Int>>
 pub type CollectMove = Move<List<Int>>
+
+// What a coordinator is made from.
+pub data Setup<S> { source: S, policy: Policy }
+
+// A kind of coordinator, and the value of a result that it's offered.
+pub type Kind = collection(List<Int>) | reduction(Total<Int>) | scan(ScanValue<Int>)
 
 spec fn is_associative() -> Bool {
   every a: Int {
@@ -273,6 +279,40 @@ fn collect<S: Splittable of Int>(source: S, policy: Policy, moves: [CollectMove]
   finish_collection(run)
 }
 
+// Restarts a run under the same name, and returns whether the new coordinator accepts a result for
+// one of the earlier one's jobs. If it does, the source has the size that it had. And if it's the
+// same source, it's been cut into the same pieces, whatever the two policies were.
+fn restart<S: Splittable of Int>(kind: Kind, before: Setup<S>, now: Setup<S>, step: Size) -> Bool {
+  claim if result { before.source.contents().size == now.source.contents().size }
+  claim if result and identical(before.source, now.source) {
+    identical(split(before.source, before.policy), split(now.source, now.policy))
+  }
+
+  {
+    match kind {
+      :collection(value) => {
+        id = Collection<S, Int>.new("run", before.source, before.policy).board.id(step)
+        var run = Collection<S, Int>.new("run", now.source, now.policy)
+        run.accept(JobResult { id, value })
+      }
+      :reduction(value) => {
+        id = Reduction<S, Int>.new("run", before.source, before.policy).board.id(step)
+        var run = Reduction<S, Int>.new("run", now.source, now.policy)
+        _ = run.accept(JobResult { id, value })
+      }
+      :scan(value) => {
+        id = Scan<S, Int>.new("run", before.source, before.policy).board.id(step)
+        var run = Scan<S, Int>.new("run", now.source, now.policy)
+        _ = run.accept(JobResult { id, value })
+      }
+    }
+  } catch _ {
+    return false
+  }
+
+  true
+}
+
 // A generic law is only proved for the types that it's called with.
 
 pub fn reduce_range(source: Range, policy: Policy, moves: [ReduceMove]) -> Int? {
@@ -313,4 +353,17 @@ pub fn collect_range(source: Range, policy: Policy, moves: [CollectMove]) -> Lis
 
 pub fn collect_list(source: Items<Int>, policy: Policy, moves: [CollectMove]) -> List<Int> {
   collect(source, policy, moves)
+}
+
+pub fn restart_range(kind: Kind, before: Setup<Range>, now: Setup<Range>, step: Size) -> Bool {
+  restart(kind, before, now, step)
+}
+
+pub fn restart_list(
+  kind: Kind,
+  before: Setup<Items<Int>>,
+  now: Setup<Items<Int>>,
+  step: Size,
+) -> Bool {
+  restart(kind, before, now, step)
 }

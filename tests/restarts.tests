@@ -1,6 +1,7 @@
 // A coordinator that's started again keeps its run's name, and may still be sent the results of the
 // earlier one's jobs.
-import splitjobs { Range, Reduction, range }
+import splitjobs { Collection, Policy, Range, Reduction, Scan, range }
+import ./helpers { Erratic, joined, listed }
 
 fn add(a: Int, b: Int) -> Int { a + b }
 
@@ -12,4 +13,76 @@ test "a late result is refused after a restart with more pieces" {
   var pending = sum.jobs()
   while pending.pop() is some(job) { pending.append(sum.accept(job.run(n => n, add))) }
   expect sum.finish() == 4950
+}
+
+type Length = Int where 0 <= it <= 12
+
+type SmallPolicy = Policy
+  where match it {
+    :pieces(n) | :piece_size(n) => n <= 13
+  }
+
+// The source of a run is the numbers below its length, so it grows or shrinks at its end.
+data Setup { length: Length, policy: SmallPolicy }
+
+fn Setup.numbers(self) -> List<Int> { listed(range(0, @length)) }
+
+// With `joined`, this makes an item that's lost, repeated or moved show in an answer.
+fn label(number: Int) -> Text? { "{number};" }
+
+test "a collection's answer is right, whatever run came before it" (earlier: Setup, now: Setup) {
+  before = Collection<Range, Text>.new("run", range(0, earlier.length), earlier.policy)
+  var run = Collection<Range, Text>.new("run", range(0, now.length), now.policy)
+  for job in before.jobs() {
+    run.accept(job.run(label)) catch reason { expect reason == :unknown and earlier != now }
+  }
+
+  for job in run.jobs() { run.accept(job.run(label)) }
+  expect run.finish() == now.numbers().filter_map(label)
+}
+
+test "a reduction's answer is right, whatever run came before it" (earlier: Setup, now: Setup) {
+  var before = Reduction<Range, Text>.new("run", range(0, earlier.length), earlier.policy)
+  var run = Reduction<Range, Text>.new("run", range(0, now.length), now.policy)
+  var pending = before.jobs()
+  while pending.pop() is some(job) {
+    done = job.run(label, joined)
+    pending.append(before.accept(done))
+    { _ = run.accept(done) } catch reason { expect reason == :unknown and earlier != now }
+  }
+
+  pending = run.jobs()
+  while pending.pop() is some(job) { pending.append(run.accept(job.run(label, joined))) }
+  expect (run.finish() else "") == now.numbers().filter_map(label).join("")
+}
+
+test "a scan's answer is right, whatever run came before it" (earlier: Setup, now: Setup) {
+  var before = Scan<Range, Text>.new("run", range(0, earlier.length), earlier.policy)
+  var run = Scan<Range, Text>.new("run", range(0, now.length), now.policy)
+  var pending = before.jobs()
+  while pending.pop() is some(job) {
+    done = job.run(label, joined)
+    pending.append(before.accept(done))
+    { _ = run.accept(done) } catch reason { expect reason == :unknown and earlier != now }
+  }
+
+  pending = run.jobs()
+  while pending.pop() is some(job) { pending.append(run.accept(job.run(label, joined))) }
+  labels = now.numbers().filter_map(label)
+  expect run.finish() == List.filled_by(labels.size, last => labels[..last + 1].join(""))
+}
+
+// Two policies can give this source the same number of pieces, and cut it in different places.
+test "an erratic source's answer is right too" (
+  source: Erratic,
+  earlier: SmallPolicy,
+  now: SmallPolicy,
+) {
+  var run = Collection<Erratic, u8>.new("run", source, now)
+  for job in Collection<Erratic, u8>.new("run", source, earlier).jobs() {
+    run.accept(job.run(n => some(n))) catch reason { expect reason == :unknown and earlier != now }
+  }
+
+  for job in run.jobs() { run.accept(job.run(n => some(n))) }
+  expect run.finish() == source.numbers
 }
