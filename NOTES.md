@@ -3,7 +3,10 @@
 ## Open questions about the spec
 - **What makes a result "unknown"?** A result from another computation can look just like one of
   this computation's. The package is pure, and can't make up a unique id, so the caller names each
-  run, and a result under another name is refused. Two runs with one name can't be told apart.
+  run. A result is refused if its run had another name, size of source or number of pieces wanted.
+  Two runs that agree on all three can't be told apart, even if their items, functions or starts
+  differ, and mixing their results gives a wrong answer with no warning. A hash of the source would
+  catch other items, but it would cost a pass over them, and each source would have to supply one.
 - **Is a scan inclusive or exclusive?** It's inclusive, with an optional start that counts as one
   more value in front. A start of 0 over record sizes gives each record's offset, and then the end.
 - **Does an operation need an identity?** The spec says "any associative operation", so it doesn't.
@@ -28,6 +31,7 @@
 - A range whose end isn't above its start is empty. One with more items than an Int can count is
   the caller's mistake, and panics.
 - The same name, source and policy always give the same jobs. So a new coordinator accepts an
-  earlier one's results again, if they're given in the order in which they were accepted.
+  earlier one's results again, if they're given in the order in which they were accepted. If the
+  source's size or the number of pieces wanted has changed, it refuses them all as unknown.
 - A reduction by `fold` answers `empty` for an empty source, and not none.
 - In a scan, an item that's filtered out has no running total.

@@ -31,7 +31,7 @@ fn main() {
 demo/main.stet builds a histogram, finds the offsets of a text's lines, and sends jobs to a worker as JSON. Build it with `stet build demo/main.stet -o tmp/demo`, and run `tmp/demo`.
 
 ## Coordinators
-Make one with `new(name, source, policy)`. S is the source's type, and A is the type of your values. **Give each run its own name,** since that's how a result from another run is recognized.
+Make one with `new(name, source, policy)`. S is the source's type, and A is the type of your values. **Give each run its own name.** A result is refused if its run had another name, a source of another size, or a policy that asked for another number of pieces. But only the name can show that the items, the functions or a scan's `start` were different.
 
 | Coordinator | Run a job with | The answer |
 |-|-|-|
@@ -72,7 +72,8 @@ Of whole runs (proved.stet), for every policy and every order of jobs, even if j
 
 Of single calls:
 - `range` and `items` hold exactly the items that they're given, and splitting them doesn't lose, repeat or reorder one.
-- A result is accepted exactly when it has the run's name, its job has been released and has no result yet, and in a scan it's of that job's kind. A refusal changes nothing.
+- A result is accepted exactly when it has the run's id, its job has been released and has no result yet, and in a scan it's of that job's kind. A refusal changes nothing.
+- A result from another coordinator is only accepted if the two have the same name and as many items. If they have the same source, it was also cut into the same pieces.
 - `accept` returns each job that has just had its last input, once, and no other.
 - Until a run is finished, `jobs()` isn't empty. `finish()` fails exactly when some job has no result.
 - A scan has at most four jobs for each piece.
@@ -86,6 +87,7 @@ Of panics:
 - A job passes on the first failure of `select`, `add` or `combine`, and can then be run again.
 - Other types of value, sources of your own, and workers that race.
 - The sizes of pieces, and that a policy gets as many as it asks for.
+- A new coordinator with the same name, source and policy accepts an earlier one's results.
 - JSON and bytes, including results that are cut short.
 - A result is freed once no job needs it, and `Unfinished` counts the jobs that are left.
 - A scan's cost: it calls `select` at most twice for each item, and `combine` at most twice for each item and once more for each piece.

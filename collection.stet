@@ -15,10 +15,12 @@ pub CollectJob<S: Json> is Json
 pub CollectJob<S: Bytes<For>> is Bytes
 
 // Don't use one name for two runs whose results could get mixed up.
-pub fn Collection.new(run: Str, take source: S, policy: Policy) -> Collection<S, A> {
-  claim identical(result.pieces, split(old source, policy)) and result.board.run == run
+pub fn Collection.new(name: Str, take source: S, policy: Policy) -> Collection<S, A> {
+  claim identical(result.pieces, split(old source, policy))
+  claim result.board.run == run_id(name, old source, policy)
   claim every step in 0..result.board.plan.steps.size { not result.board.has_result(step) }
 
+  run = run_id(name, source, policy)
   pieces = split(source, policy)
   Collection { board: Board.new(run, Plan.collection(pieces.size)), pieces }
 }

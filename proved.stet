@@ -48,7 +48,7 @@ pub type ScanMove = Move<ScanValue<Int>>
 pub type CollectMove = Move<List<Int>>
 
 // What a coordinator is made from.
-pub data Setup<S> { source: S, policy: Policy }
+pub data Setup<S> { name: Text, source: S, policy: Policy }
 
 // A kind of coordinator, and the value of a result that it's offered.
 pub type Kind = collection(List<Int>) | reduction(Total<Int>) | scan(ScanValue<Int>)
@@ -279,10 +279,11 @@ fn collect<S: Splittable of Int>(source: S, policy: Policy, moves: [CollectMove]
   finish_collection(run)
 }
 
-// Restarts a run under the same name, and returns whether the new coordinator accepts a result for
-// one of the earlier one's jobs. If it does, the source has the size that it had. And if it's the
-// same source, it's been cut into the same pieces, whatever the two policies were.
+// Returns whether a new coordinator accepts a result for one of an earlier one's jobs. If it does,
+// the run has the name that it had, and the source has as many items. And if it's the same source,
+// it's been cut into the same pieces, whatever the two policies were.
 fn restart<S: Splittable of Int>(kind: Kind, before: Setup<S>, now: Setup<S>, step: Size) -> Bool {
+  claim if result { before.name == now.name }
   claim if result { before.source.contents().size == now.source.contents().size }
   claim if result and identical(before.source, now.source) {
     identical(split(before.source, before.policy), split(now.source, now.policy))
@@ -291,18 +292,18 @@ fn restart<S: Splittable of Int>(kind: Kind, before: Setup<S>, now: Setup<S>, st
   {
     match kind {
       :collection(value) => {
-        id = Collection<S, Int>.new("run", before.source, before.policy).board.id(step)
-        var run = Collection<S, Int>.new("run", now.source, now.policy)
+        id = Collection<S, Int>.new(before.name, before.source, before.policy).board.id(step)
+        var run = Collection<S, Int>.new(now.name, now.source, now.policy)
         run.accept(JobResult { id, value })
       }
       :reduction(value) => {
-        id = Reduction<S, Int>.new("run", before.source, before.policy).board.id(step)
-        var run = Reduction<S, Int>.new("run", now.source, now.policy)
+        id = Reduction<S, Int>.new(before.name, before.source, before.policy).board.id(step)
+        var run = Reduction<S, Int>.new(now.name, now.source, now.policy)
         _ = run.accept(JobResult { id, value })
       }
       :scan(value) => {
-        id = Scan<S, Int>.new("run", before.source, before.policy).board.id(step)
-        var run = Scan<S, Int>.new("run", now.source, now.policy)
+        id = Scan<S, Int>.new(before.name, before.source, before.policy).board.id(step)
+        var run = Scan<S, Int>.new(now.name, now.source, now.policy)
         _ = run.accept(JobResult { id, value })
       }
     }

@@ -18,10 +18,12 @@ pub type ReduceWork<S, A> = total(piece: S) | combine(left: Total<A>, right: Tot
 
 // The run's name is how a result from another run is recognized, so don't use one name for two runs
 // whose results could get mixed up.
-pub fn Reduction.new(run: Str, take source: S, policy: Policy) -> Reduction<S, A> {
-  claim identical(result.pieces, split(old source, policy)) and result.board.run == run
+pub fn Reduction.new(name: Str, take source: S, policy: Policy) -> Reduction<S, A> {
+  claim identical(result.pieces, split(old source, policy))
+  claim result.board.run == run_id(name, old source, policy)
   claim every step in 0..result.board.plan.steps.size { not result.board.has_result(step) }
 
+  run = run_id(name, source, policy)
   pieces = split(source, policy)
   Reduction { board: Board.new(run, Plan.reduction(pieces.size)), pieces }
 }

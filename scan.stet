@@ -30,8 +30,9 @@ pub type ScanValue<A> = total(Total<A>) | running(List<A>)
 
 // A start counts as one more value, in front of the source's. So a start of 0 turns the sizes 5, 3
 // into the offsets 0, 5, 8. Don't use one name for two runs whose results could get mixed up.
-pub fn Scan.new(run: Str, take source: S, policy: Policy, take start: A? = none) -> Scan<S, A> {
-  claim identical(result.pieces, split(old source, policy)) and result.board.run == run
+pub fn Scan.new(name: Str, take source: S, policy: Policy, take start: A? = none) -> Scan<S, A> {
+  claim identical(result.pieces, split(old source, policy))
+  claim result.board.run == run_id(name, old source, policy)
   claim every step in 0..result.board.plan.steps.size { not result.board.has_result(step) }
   claim if old start is some(value) {
     identical(result.start, Total.of(value))
@@ -39,6 +40,7 @@ pub fn Scan.new(run: Str, take source: S, policy: Policy, take start: A? = none)
     result.start is :empty
   }
 
+  run = run_id(name, source, policy)
   pieces = split(source, policy)
   first: Total<A> = if take start is some(value) { :of(value) } else { :empty }
   Scan { start: first, board: Board.new(run, Plan.scan(pieces.size)), pieces }

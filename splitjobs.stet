@@ -10,6 +10,7 @@ import json { Json }
 import ./engine/board { Board }
 import ./engine/plan { Plan }
 
+pub type RunId = board.RunId
 pub type JobId = board.JobId
 pub type Refusal = board.Refusal
 pub type Unfinished = board.Unfinished

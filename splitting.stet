@@ -16,14 +16,23 @@ pub fn split<S: Splittable>(take source: S, policy: Policy) -> List<S> {
   claim if policy is :pieces(most) { result.size <= most }
   claim identical(contents_of(result), (old source).contents())
 
-  wanted = match policy {
-    :pieces(count) => count
-    :piece_size(size) => max(source.size().ceil_div(size), 1)
-  }
-
+  wanted = policy.pieces_wanted(source.size())
   var pieces = List<S>()
   add_pieces(edit pieces, source, wanted)
   pieces
+}
+
+fn Policy.pieces_wanted(self, source_size: Count) -> Positive {
+  match self {
+    :pieces(count) => count
+    :piece_size(size) => max(source_size.ceil_div(size), 1)
+  }
+}
+
+// Two runs over one source only get the same id if `split` gives them the same pieces.
+fn run_id<S: Splittable>(name: Str, source: S, policy: Policy) -> RunId {
+  source_size = source.size()
+  RunId { name, source_size, pieces_wanted: policy.pieces_wanted(source_size) }
 }
 
 // Each level halves the number of pieces that are wanted. So this ends within 64 levels, even if

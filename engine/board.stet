@@ -3,8 +3,12 @@
 
 import ./plan { Plan }
 
+// Tells runs apart. A job's number only says which items it covers once it's known how the source
+// was cut, and that depends on its size and on how many pieces the policy asked for.
+pub data RunId { name: Text, source_size: Int, pieces_wanted: Int }
+
 // Names one job of one run.
-pub data JobId { run: Text, number: Int }
+pub data JobId { run: RunId, number: Int }
 
 pub type Refusal =
   | unknown    // This run hasn't released such a job.
@@ -33,7 +37,7 @@ Unfinished is Shown {
 type Slot<V: Owned> = open | held(V) | spent
 
 pub type Board<V: Owned> {
-  pub readonly run: Text,
+  pub readonly run: RunId,
   pub readonly plan: Plan,
   users: List<List<Size>>,  // For each step, the steps that need its result.
   slots: List<Slot<V>>,
@@ -49,7 +53,7 @@ pub type Board<V: Owned> {
     }
   }
 
-pub fn Board.new(take run: Text, take plan: Plan) -> Board<V> {
+pub fn Board.new(take run: RunId, take plan: Plan) -> Board<V> {
   claim result.run == old run and identical(result.plan, old plan)
   claim every step in 0..result.plan.steps.size { not result.has_result(step) }
   claim never panics

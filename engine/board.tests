@@ -1,5 +1,7 @@
+const this_run = RunId { name: "run", source_size: 9, pieces_wanted: 3 }
+
 // Steps 0, 1 and 2 total the pieces. Step 3 combines 0 and 1, and step 4 combines 3 and 2.
-fn three_pieces() -> Board<Text> { Board.new("run", Plan.reduction(3)) }
+fn three_pieces() -> Board<Text> { Board.new(this_run, Plan.reduction(3)) }
 
 test "a step is released by the last result that it needs" {
   var board = three_pieces()
@@ -28,7 +30,7 @@ test "in any order, a board holds just the results that are needed, and counts t
   picks: List<u8>,
 ) {
   plan = if is_scan { Plan.scan(pieces) } else { Plan.reduction(pieces) }
-  var board = Board<Int>.new("run", plan)
+  var board = Board<Int>.new(this_run, plan)
   var left = List.filled_by(plan.steps.size, step => step)
   for turn in 0..plan.steps.size {
     expect board.finish() fails Unfinished { jobs_left } and jobs_left == left.size
@@ -50,8 +52,15 @@ test "only a ready step of this run is awaited" {
   _ = board.record(0, "a")
   expect board.awaited_step(board.id(1)) == 1
   expect board.awaited_step(board.id(0)) fails :duplicate
-  expect board.awaited_step(JobId { run: "other", number: each(0, 1) }) fails :unknown
-  expect board.awaited_step(JobId { run: "run", number: each(-1, 3, 4, 5) }) fails :unknown
+
+  other = each(
+    RunId { ..this_run, name: "other" },
+    RunId { ..this_run, source_size: 10 },
+    RunId { ..this_run, pieces_wanted: 4 },
+  )
+
+  expect board.awaited_step(JobId { run: other, number: each(0, 1) }) fails :unknown
+  expect board.awaited_step(JobId { run: this_run, number: each(-1, 3, 4, 5) }) fails :unknown
 }
 
 expect "{Refusal.duplicate}" == "the job's result was already accepted"

@@ -1,5 +1,5 @@
 import splitjobs {
-  Collection, JobId, JobResult, Policy, Range, Splittable, Unfinished, items, range,
+  Collection, JobId, JobResult, Policy, Range, RunId, Splittable, Unfinished, items, range,
 }
 import ./helpers { Erratic, label_unless_third, pick }
 
@@ -47,12 +47,12 @@ test "a duplicate or unknown result is refused, and the answer is still right" {
 
   expect squares.accept(JobResult { id: second.id, value: [99] }) fails :duplicate
   expect squares.accept(JobResult {
-    id: JobId { ..first.id, run: "other" },
+    id: JobId { ..first.id, run: RunId { ..first.id.run, name: "other" } },
     value: [99],
   }) fails :unknown
 
   expect squares.accept(JobResult {
-    id: JobId { run: "squares", number: each(-1, 2) },
+    id: JobId { ..first.id, number: each(-1, 2) },
     value: [99],
   }) fails :unknown
 

@@ -1,5 +1,7 @@
 import parallel
-import splitjobs { Items, JobId, JobResult, Policy, Range, Reduction, Splittable, items, range }
+import splitjobs {
+  Items, JobId, JobResult, Policy, Range, Reduction, RunId, Splittable, items, range,
+}
 import ./helpers { Erratic, joined, label_unless_third, pick }
 
 fn add(a: Int, b: Int) -> Int { a + b }
@@ -63,12 +65,12 @@ test "a duplicate or unknown result is refused, and the answer is still right" {
 
   expect sum.accept(JobResult { id: first.id, value: :of(99) }) fails :duplicate
   expect sum.accept(JobResult {
-    id: JobId { ..second.id, run: "other" },
+    id: JobId { ..second.id, run: RunId { ..second.id.run, name: "other" } },
     value: :of(99),
   }) fails :unknown
 
   expect sum.accept(JobResult {
-    id: JobId { run: "sum", number: each(-1, 2, 3) },
+    id: JobId { ..second.id, number: each(-1, 2, 3) },
     value: :of(99),
   }) fails :unknown
 

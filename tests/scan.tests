@@ -1,6 +1,6 @@
 import parallel
 import splitjobs {
-  Items, JobId, JobResult, Policy, Range, Scan, Splittable, Unfinished, items, range,
+  Items, JobId, JobResult, Policy, Range, RunId, Scan, Splittable, Unfinished, items, range,
 }
 import ./helpers { Erratic, joined, label_unless_third, pick }
 
@@ -84,12 +84,12 @@ test "a duplicate or unknown result is refused, and the answer is still right" {
 
   expect sums.accept(JobResult { id: front.id, value: :running([99]) }) fails :duplicate
   expect sums.accept(JobResult {
-    id: JobId { ..total.id, run: "other" },
+    id: JobId { ..total.id, run: RunId { ..total.id.run, name: "other" } },
     value: :total(:of(99)),
   }) fails :unknown
 
   expect sums.accept(JobResult {
-    id: JobId { run: "sums", number: each(-1, 2, 3) },
+    id: JobId { ..total.id, number: each(-1, 2, 3) },
     value: :running([99]),
   }) fails :unknown
 

@@ -2,7 +2,7 @@
 import bytes
 import json
 import splitjobs {
-  CollectJob, Collection, Items, JobId, JobResult, Policy, Range, ReduceJob, Reduction, Scan,
+  CollectJob, Collection, Items, JobId, JobResult, Policy, Range, ReduceJob, Reduction, RunId, Scan,
   ScanJob, ScanValue, Total, items, range,
 }
 import ./helpers { joined, label_unless_third }
@@ -10,7 +10,8 @@ import ./helpers { joined, label_unless_third }
 test "a job holds only its own piece" {
   scan = Scan<Items<Int>, Int>.new("offsets", items([5, 3, 9, 4]), :pieces(2), start: 0)
   expect json.encode(scan.jobs()[0])
-    == `{"id":{"run":"offsets","number":0},"work":{"total":[{"of":0},[5,3]]}}`
+    == `{"id":{"run":{"name":"offsets","source_size":4,"pieces_wanted":2},"number":0},`
+      + `"work":{"total":[{"of":0},[5,3]]}}`
 }
 
 test "a range that runs backward or can't be counted isn't read" {
@@ -20,7 +21,9 @@ test "a range that runs backward or can't be counted isn't read" {
 }
 
 test "a result that has lost its value isn't read" {
-  expect json.try_decode<JobResult<Total<Int>>>(`{"id":{"run":"sum","number":0}}`) is none
+  id = `"id":{"run":{"name":"sum","source_size":4,"pieces_wanted":2},"number":0}`
+  expect json.try_decode<JobResult<Total<Int>>>("\{{id},\"value\":\"empty\"}") is not none
+  expect json.try_decode<JobResult<Total<Int>>>("\{{id}}") is none
 }
 
 fn scan_worker(request: Str) -> Text {
@@ -94,7 +97,8 @@ test "each kind of total and of a scan's result goes through bytes" (
 }
 
 test "a result that's cut short isn't read" {
-  done = JobResult { id: JobId { run: "run", number: 3 }, value: ScanValue<Int>.running([1, 20]) }
+  run = RunId { name: "run", source_size: 4, pieces_wanted: 2 }
+  done = JobResult { id: JobId { run, number: 3 }, value: ScanValue<Int>.running([1, 20]) }
   text = json.encode(done)
   for size in 0..text.size {
     expect json.try_decode<JobResult<ScanValue<Int>>>(text[..size]) is none
