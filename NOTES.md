@@ -5,8 +5,16 @@
   this computation's. The package is pure, and can't make up a unique id, so the caller names each
   run. A result is refused if its run had another name, size of source or number of pieces wanted.
   Two runs that agree on all three can't be told apart, even if their items, functions or starts
-  differ, and mixing their results gives a wrong answer with no warning. A hash of the source would
-  catch other items, but it would cost a pass over them, and each source would have to supply one.
+  differ, and mixing their results gives a wrong answer with no warning. For example, a sum of
+  `range(100, 200)` accepts a result from one of `range(0, 100)` with the same name and policy. A
+  hash of the source would catch other items, but it would cost a pass over a list, and each source
+  would have to supply one.
+- **Are workers trusted?** Yes. A result with a due job's id and kind is accepted whatever its value,
+  so a scan that's sent an empty list for a piece leaves that piece out. The coordinator never has
+  the functions, so checking a value would mean running each job on a second worker.
+- **Is adding Ints associative?** It's taken to be only while no partial sum overflows. One pass can
+  add up -5, the largest Int and 1, but in two pieces the caller's `a + b` panics. The spec only
+  warns of floats. No split can avoid this in general, so such a caller has to add in an i128.
 - **Is a scan inclusive or exclusive?** It's inclusive, with an optional start that counts as one
   more value in front. A start of 0 over record sizes gives each record's offset, and then the end.
 - **Does an operation need an identity?** The spec says "any associative operation", so it doesn't.
@@ -30,7 +38,7 @@
 - An empty source still has one piece, and so one job.
 - A range whose end isn't above its start is empty. One with more items than an Int can count is
   the caller's mistake, and panics.
-- The same name, source and policy always give the same jobs. So a new coordinator accepts an
+- The same name, source, policy and start always give the same jobs. So a new coordinator accepts an
   earlier one's results again, if they're given in the order in which they were accepted. If the
   source's size or the number of pieces wanted has changed, it refuses them all as unknown.
 - A reduction by `fold` answers `empty` for an empty source, and not none.
