@@ -1,24 +1,12 @@
 # Notes
 
 ## Open questions about the spec
-- **What makes a result "unknown"?** A result from another computation can look just like one of
-  this computation's. The package is pure, and can't make up a unique id, so the caller names each
-  run. A result is refused if its run had another name, size of source or number of pieces wanted.
-  Two runs that agree on all three can't be told apart, even if their items, functions or starts
-  differ, and mixing their results gives a wrong answer with no warning. For example, a sum of
-  `range(100, 200)` accepts a result from one of `range(0, 100)` with the same name and policy. A
-  hash of the source would catch other items, but it would cost a pass over a list, and each source
-  would have to supply one.
-- **Are workers trusted?** Yes. A result with a due job's id and kind is accepted whatever its value,
-  so a scan that's sent an empty list for a piece leaves that piece out. The coordinator never has
-  the functions, so checking a value would mean running each job on a second worker.
-- **Is adding Ints associative?** It's taken to be only while no partial sum overflows. One pass can
-  add up -5, the largest Int and 1, but in two pieces the caller's `a + b` panics. The spec only
-  warns of floats. No split can avoid this in general, so such a caller has to add in an i128.
-- **Is a scan inclusive or exclusive?** It's inclusive, with an optional start that counts as one
-  more value in front. A start of 0 over record sizes gives each record's offset, and then the end.
-- **Does an operation need an identity?** The spec says "any associative operation", so it doesn't.
-  A reduction of no values answers none.
+- **How does a checkpoint of another kind of run fail?** As damaged, since no run of this kind could
+  have been in that state. It's only another run's if the name, size or number of pieces differs.
+- **How many taken values can a checkpoint count?** The source's size is no limit, since it may be
+  an estimate, and workers are trusted. But a count near the largest Int would overflow at the next
+  take. So a count above 2^62 is damaged: at a billion values a second, it takes 146 years to reach.
+  Below that, once a piece has been taken, the count is trusted as the values are.
 
 ## Rules that must always hold
 1. I get the answer of one sequential pass, however the source was split and in whatever order the
@@ -31,8 +19,22 @@
 7. A scan costs me at most two passes over the source, and a few combinations for each piece.
 8. If one of my functions fails, its job fails the same way. It never gives a result instead.
 9. No result that I pass to a coordinator makes it panic, then or later.
+10. Everything that I take, followed by what finishing gives, is exactly the sequential answer,
+    whenever I take.
+11. Saving and resuming at any point, however often, changes nothing that I can observe afterward.
+12. Any checkpoint is either refused, or gives a coordinator that never panics and can be run to its
+    end.
 
 ## Other rules
+- Runs are told apart by their name, size of source and number of pieces wanted, and by nothing
+  else. So a sum of `range(100, 200)` accepts a result or a checkpoint from one of `range(0, 100)`
+  with the same name and policy.
+- Workers are trusted. A result with a due job's id and kind is accepted whatever its value, and so
+  is a value in a checkpoint.
+- Adding Ints counts as associative only while no partial sum overflows. One pass can add up -5, the
+  largest Int and 1, but in two pieces the caller's `a + b` panics. Such a caller adds in an i128.
+- A scan is inclusive, with an optional start that counts as one more value in front.
+- An operation needs no identity. A reduction of no values answers none.
 - A result for a job that hasn't been released yet is refused as unknown. So is a scan's result of
   the wrong kind, such as a list for a job that gives a total.
 - An empty source still has one piece, and so one job.
@@ -43,3 +45,15 @@
   source's size or the number of pieces wanted has changed, it refuses them all as unknown.
 - A reduction by `fold` answers `empty` for an empty source, and not none.
 - In a scan, an item that's filtered out has no running total.
+- Taking gives the values that haven't been taken, in source order, up to the first piece whose list
+  hasn't been accepted. A scan's start is ready from the beginning, and comes first, once.
+- Taking changes no job, and a repeated result for a taken piece is still a duplicate.
+- Finishing gives only what wasn't taken, with no part for a taken start or piece. A piece with no
+  values is taken like any other, and until then it has an empty part.
+- Taken values aren't kept, except that a scan's start stays until the first piece's jobs are done.
+- Progress counts the jobs that have results, and all of the run's jobs, released or not. The count
+  of taken values includes the start.
+- A checkpoint holds a mark for each job, and the values that a job or the rest of the answer still
+  needs. It never holds the source. One that holds a value that nothing needs is damaged.
+- Resuming checks first that the checkpoint is this run's, and then that a run could have been in
+  its state.
