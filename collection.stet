@@ -58,6 +58,8 @@ pub fn Collection.accept(edit self, take done: JobResult<List<A>>) fails Refusal
   _ = @board.record(step, take done.value)
 }
 
+pub fn Collection.progress(self) -> Progress { @board.progress() }
+
 pub fn Collection.is_finished(self) -> Bool {
   claim result == @board.is_complete()
 

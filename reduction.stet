@@ -75,6 +75,8 @@ pub fn Reduction.accept(edit self, take done: JobResult<Total<A>>) -> List<Reduc
   released.map(next => @job(next))
 }
 
+pub fn Reduction.progress(self) -> Progress { @board.progress() }
+
 pub fn Reduction.is_finished(self) -> Bool {
   claim result == @board.is_complete()
 

@@ -100,6 +100,8 @@ pub fn Scan.accept(edit self, take done: JobResult<ScanValue<A>>) -> List<ScanJo
   released.map(next => @job(next))
 }
 
+pub fn Scan.progress(self) -> Progress { @board.progress() }
+
 pub fn Scan.is_finished(self) -> Bool {
   claim result == @board.is_complete()
 

@@ -12,6 +12,7 @@ import ./engine/plan { Plan }
 
 pub type RunId = board.RunId
 pub type JobId = board.JobId
+pub type Progress = board.Progress
 pub type Refusal = board.Refusal
 pub type Unfinished = board.Unfinished
 

@@ -32,6 +32,9 @@ Unfinished is Shown {
   }
 }
 
+// `job_count` includes jobs that haven't been released yet, so it never changes during a run.
+pub data Progress { jobs_done: Size, job_count: Size }
+
 // A result is spent, and its memory freed, once each step that needs it has a result of its own.
 // Until then it's kept, so that a job that was lost can be made again.
 type Slot<V: Owned> = open | held(V) | spent
@@ -85,6 +88,14 @@ fn users_of(plan: Plan) -> List<List<Size>> {
 }
 
 pub fn Board.id(self, step: Size) -> JobId { JobId { run: @run, number: step } }
+
+pub fn Board.progress(self) -> Progress {
+  claim result.jobs_done == @slots.count(slot => slot is not :open)
+  claim result.job_count == @plan.steps.size
+  claim never panics
+
+  Progress { jobs_done: @slots.size - @open_count, job_count: @slots.size }
+}
 
 fn Board.is_done(self, step: Size) -> Bool { @slots[step] is not :open }
 
