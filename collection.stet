@@ -6,6 +6,7 @@ part of splitjobs
 pub type Collection<S: Splittable, A: Owned> {
   internal readonly pieces: List<S>,
   internal readonly board: Board<List<A>>,
+  pub readonly values_taken: Count,
 }
   claim @board.plan.is_collection(@pieces.size)
 
@@ -22,7 +23,7 @@ pub fn Collection.new(name: Str, take source: S, policy: Policy) -> Collection<S
 
   run = run_id(name, source, policy)
   pieces = split(source, policy)
-  Collection { board: Board.new(run, Plan.collection(pieces.size)), pieces }
+  Collection { board: Board.new(run, Plan.collection(pieces.size)), pieces, values_taken: 0 }
 }
 
 // Returns each job that has no result yet. All of them are released from the start.
@@ -66,7 +67,18 @@ pub fn Collection.is_finished(self) -> Bool {
   @board.open_count == 0
 }
 
-// Returns the values in source order.
+// Removes and returns the values that haven't been taken, in source order, up to the first piece
+// that has no result yet.
+pub fn Collection.take_ready(edit self) -> List<A> {
+  claim @board.follows_taking((old self).board) and identical(@pieces, old @pieces)
+  claim @values_taken == old @values_taken + result.size
+
+  values = concatenated(@board.take_ready())
+  @values_taken += values.size
+  values
+}
+
+// Returns the values that haven't been taken, in source order.
 pub fn Collection.finish(take self) -> List<A> fails Unfinished {
   claim succeeds == (old self).board.is_complete()
   claim never panics except [prelude.Slice.sum]  // It counts the values, to make room for them.
@@ -74,15 +86,16 @@ pub fn Collection.finish(take self) -> List<A> fails Unfinished {
   concatenated(@finish_in_parts())
 }
 
-// Returns the same values as a list for each piece, which saves moving them all into one.
+// Returns the same values as a list for each piece that hasn't been taken, which saves moving them
+// all into one.
 pub fn Collection.finish_in_parts(take self) -> List<List<A>> fails Unfinished {
   spec before = (old self).board
 
   claim never panics
   claim succeeds == before.is_complete()
   claim if succeeds {
-    result.size == old @pieces.size
-      and every piece, values in result { before.holds(piece, values) }
+    result.size == old @pieces.size - before.parts_taken
+      and every at, values in result { before.holds(before.parts_taken + at, values) }
   }
 
   (take @board).finish()

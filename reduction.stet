@@ -7,7 +7,7 @@ pub type Reduction<S: Splittable, A: Owned + Copy> {
   internal readonly pieces: List<S>,
   internal readonly board: Board<Total<A>>,
 }
-  claim @board.plan.is_reduction(@pieces.size)
+  claim @board.plan.is_reduction(@pieces.size) and @board.parts_taken == 0
 
 pub data ReduceJob<S, A> { id: JobId, work: ReduceWork<S, A> }
 

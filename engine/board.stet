@@ -36,8 +36,9 @@ Unfinished is Shown {
 pub data Progress { jobs_done: Size, job_count: Size }
 
 // A result is spent, and its memory freed, once each step that needs it has a result of its own.
-// Until then it's kept, so that a job that was lost can be made again.
-type Slot<V: Owned> = open | held(V) | spent
+// Until then it's kept, so that a job that was lost can be made again. A result that's part of the
+// answer is kept until it's taken.
+type Slot<V: Owned> = open | held(V) | spent | taken
 
 pub type Board<V: Owned> {
   pub readonly run: RunId,
@@ -45,6 +46,7 @@ pub type Board<V: Owned> {
   users: List<List<Size>>,  // For each step, the steps that need its result.
   slots: List<Slot<V>>,
   pub readonly open_count: Size,
+  pub readonly parts_taken: Size,
 }
   claim @slots.size == @plan.steps.size and are_users(@plan, @users)
   claim @open_count == @slots.count(slot => slot is :open)
@@ -55,15 +57,20 @@ pub type Board<V: Owned> {
         and every user in @users[step] { @slots[user] is not :open }
     }
   }
+  // The answer's parts are taken in order, and no other result is ever taken.
+  claim @parts_taken <= @plan.answer_count and every step, slot in @slots {
+    (slot is :taken) == (@plan.first_answer() <= step < @plan.first_answer() + @parts_taken)
+  }
 
 pub fn Board.new(take run: RunId, take plan: Plan) -> Board<V> {
-  claim result.run == old run and identical(result.plan, old plan)
+  claim result.run == old run and identical(result.plan, old plan) and result.parts_taken == 0
   claim every step in 0..result.plan.steps.size { not result.has_result(step) }
   claim never panics
 
   count = plan.steps.size
   users = users_of(plan)
-  Board { run, plan, users, slots: List.filled_by(count, _ => Slot<V>.open), open_count: count }
+  slots = List.filled_by(count, _ => Slot<V>.open)
+  Board { run, plan, users, slots, open_count: count, parts_taken: 0 }
 }
 
 fn users_of(plan: Plan) -> List<List<Size>> {
@@ -191,27 +198,40 @@ pub fn Board.record(edit self, step: Size, take value: V) -> List<Size> {
   released
 }
 
-// Returns the results that make up the answer, in source order.
+// Removes and returns the next parts of the answer, up to the first one that has no result yet.
+pub fn Board.take_ready(edit self) -> List<V> {
+  spec before = old self
+
+  claim @follows_taking(before) and result.size == @parts_taken - before.parts_taken
+  claim every at, part in result { before.holds(before.next_part() + at, part) }
+  claim never panics
+
+  var parts = List<V>()
+  for step in @next_part()..@slots.size {
+    if not @is_done(step) { break }
+    :held(part) = replace(edit @slots[step], :taken) else panic("a part is held until it's taken")
+    @parts_taken += 1
+    parts.push(part)
+  }
+
+  parts
+}
+
+// The step that gives the first part of the answer that hasn't been taken.
+pub fn Board.next_part(self) -> Size { @plan.first_answer() + @parts_taken }
+
+// Returns the parts of the answer that haven't been taken, in source order.
 pub fn Board.finish(take self) -> List<V> fails Unfinished {
   spec board = old self
-  spec first = board.plan.steps.size - board.plan.answer_count
 
   claim succeeds == board.is_complete()
   claim if succeeds {
-    result.size == board.plan.answer_count
-      and every at, value in result { board.holds(first + at, value) }
+    result.size == board.plan.answer_count - board.parts_taken
+      and every at, value in result { board.holds(board.next_part() + at, value) }
   }
 
   if @open_count > 0 { fail Unfinished { jobs_left: @open_count } }
-
-  var slots = take @slots, answers = List<V>()
-  last_slots = slots.split_off(slots.size - @plan.answer_count)
-  for slot in take last_slots {
-    :held(value) = take slot else panic("no step needs a part of the answer, so it's never spent")
-    answers.push(value)
-  }
-
-  answers
+  @take_ready()
 }
 
 // The claims above are written in these terms.
@@ -231,7 +251,7 @@ pub spec fn Board.awaits(self, step: Int) -> Bool {
   }
 }
 
-// The step's result, if it has one that isn't spent.
+// The step's result, if it has one that isn't spent or taken.
 pub spec fn Board.held(self, step: Int) -> V? {
   if 0 <= step < @slots.size and @slots[step] is :held(value) { some(value) } else { none }
 }
@@ -243,11 +263,28 @@ pub spec fn Board.follows(self, before: Board<V>, step: Int, value: V) -> Bool {
   @run == before.run
     and identical(@plan, before.plan)
     and @open_count == before.open_count - 1
+    and @parts_taken == before.parts_taken
     and @holds(step, value)
     and every other in 0..@slots.size {
       other == step
         or (@has_result(other) == before.has_result(other)
           and (@held(other) is none or identical(@held(other), before.held(other))))
+    }
+}
+
+// This board is `before` without the parts that were ready. The same steps have results.
+pub spec fn Board.follows_taking(self, before: Board<V>) -> Bool {
+  @run == before.run
+    and identical(@plan, before.plan)
+    and @open_count == before.open_count
+    and @parts_taken >= before.parts_taken
+    and not @has_result(@next_part())
+    and every step in 0..@slots.size {
+      if before.next_part() <= step < @next_part() {
+        before.slots[step] is :held(_) and @slots[step] is :taken
+      } else {
+        identical(@slots[step], before.slots[step])
+      }
     }
 }
 

@@ -22,6 +22,13 @@ test "a result is kept until the steps that need it are done, and no longer" {
   expect board.slots == [:spent, :spent, :held("c"), :held("ab"), :open]
 }
 
+test "a part of the answer isn't kept once it's been taken" {
+  var board = Board<Text>.new(this_run, Plan.collection(3))
+  expect board.record(0, "a").is_empty() and board.record(2, "c").is_empty()
+  expect board.take_ready() == ["a"]
+  expect board.slots == [:taken, :open, :held("c")]
+}
+
 type PieceCount = Int where 1 <= it <= 12
 
 test "in any order, a board holds just the results that are needed, and counts the rest" (

@@ -30,6 +30,9 @@ pub fn Step.inputs(self) -> List<Size> {
   }
 }
 
+// The step that gives the first part of the answer.
+pub fn Plan.first_answer(self) -> Size { @steps.size - @answer_count }
+
 // Totals each piece, and then combines neighbors in rounds until one total is left.
 pub fn Plan.reduction(piece_count: Size) -> Plan {
   require piece_count >= 1

@@ -1,0 +1,57 @@
+// Values can be taken from a run before it's finished. Pieces are counted from 1 here.
+import splitjobs { Collection, Items, Policy, Progress, Range, Unfinished, items, range, split }
+import ./helpers { Erratic, label_unless_third, listed, pick }
+
+fn square(n: Int) -> Int? { n * n }
+
+test "a collection's values are ready up to the first piece that's missing" {
+  var run = Collection<Range, Int>.new("squares", range(0, 10), :pieces(5))
+  results = run.jobs().map(job => job.run(square))
+  for piece in [2, 4] { run.accept(results[piece - 1]) }
+  expect run.take_ready().is_empty()
+
+  run.accept(results[0])
+  expect run.take_ready() == [0, 1, 4, 9]
+  expect run.take_ready().is_empty()
+  expect run.progress() == Progress { jobs_done: 3, job_count: 5 } and run.values_taken == 4
+  expect run.accept(results[1]) fails :duplicate
+  expect run.finish() fails Unfinished { jobs_left: 2 }
+
+  for piece in [3, 5] { run.accept(results[piece - 1]) }
+  expect run.finish() == [16, 25, 36, 49, 64, 81]
+  expect run.finish_in_parts() == [[16, 25], [36, 49], [64, 81]]
+}
+
+test "a piece with no values holds nothing up" {
+  var run = Collection<Items<Int>, Int>.new("even", items([1, 3, 4, 5, 7, 9, 6, 8]), :pieces(4))
+  results = run.jobs().map(job => job.run(n => if n % 2 == 0 { some(n) } else { none }))
+  for piece in [1, 2, 4] { run.accept(results[piece - 1]) }
+  expect run.take_ready() == [4]
+
+  run.accept(results[2])
+  expect run.take_ready() == [6, 8]
+  expect run.finish().is_empty() and run.finish_in_parts().is_empty()
+}
+
+test "a collection gives just the ready values, whenever they're taken" (
+  source: Erratic,
+  policy: Policy,
+  order: List<u8>,
+  skips: List<Bool>,
+) {
+  lists = split(source, policy).map(piece => listed(piece).filter_map(label_unless_third))
+  var run = Collection<Erratic, Text>.new("run", source, policy)
+  var pending = run.jobs(), schedule = copy order, taken = List<Text>(), pieces_taken = 0
+  while pick(edit pending, edit schedule) is some(job) {
+    run.accept(job.run(label_unless_third))
+    if skips.get(job.id.number) == true { continue }
+
+    taken.append(run.take_ready())
+    pieces_taken = pending.first()?.id.number else lists.size
+    expect taken == lists[..pieces_taken].flat_map(list => list) and run.values_taken == taken.size
+    expect run.jobs() == pending
+  }
+
+  expect run.finish_in_parts() == lists[pieces_taken..]
+  expect taken + run.finish() == source.numbers.filter_map(label_unless_third)
+}
