@@ -116,7 +116,7 @@ spec fn is_histogram_of(counts: Histogram, items: [Int]) -> Bool {
   }
 }
 
-spec fn as_total(value: Int?) -> Total<Int> {
+fn as_total(value: Int?) -> Total<Int> {
   if value is some(number) { :of(number) } else { :empty }
 }
 
@@ -215,18 +215,20 @@ fn scan<S: Splittable of Int>(
   claim terminates
   claim never panics except ["deep recursion", prelude.Slice.sum]
 
+  before = as_total(start)
   var run = Scan<S, Int>.new("run", source, policy, start)
   var released = run.jobs()
   spec first = run
   prove every job in released {
-    if is_associative() { is_right_scan_job(first, job) }
+    if is_associative() { is_right_scan_job(before, first, job) }
   } by {
-    due_scan_job_is_right(run, job)
+    due_scan_job_is_right(before, run, job)
   }
 
   for move in moves {
     invariant if is_associative() {
-      has_right_values(run) and every job in released { is_right_scan_job(first, job) }
+      has_right_values(before, run)
+        and every job in released { is_right_scan_job(before, first, job) }
     }
 
     due = match move {
@@ -236,20 +238,20 @@ fn scan<S: Splittable of Int>(
       :stray(done) => run.accept(done) catch _ { continue }
     }
 
-    prove if is_associative() { has_right_values(run) }
+    prove if is_associative() { has_right_values(before, run) }
 
     // A job that's made from right results is right, and stays so after they've been dropped.
     prove every job in due {
-      if is_associative() { is_right_scan_job(first, job) }
+      if is_associative() { is_right_scan_job(before, first, job) }
     } by {
-      due_scan_job_is_right(run, job)
+      due_scan_job_is_right(before, run, job)
     }
 
     released.append(due)
   }
 
-  scan_in_rounds(edit run)
-  finish_scan(run)
+  scan_in_rounds(before, edit run)
+  finish_scan(before, run)
 }
 
 // A collection's answer is the values of one sequential pass.

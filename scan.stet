@@ -5,14 +5,43 @@ part of splitjobs
 
 // Coordinates a prefix scan of the source S, with values of type A.
 pub type Scan<S: Splittable, A: Owned + Copy> {
-  internal readonly start: Total<A>,
+  internal readonly start: ScanStart<A>,
   internal readonly pieces: List<S>,
   internal readonly board: Board<ScanValue<A>>,
+  pub readonly values_taken: Count,
 }
   claim @board.plan.is_scan(@pieces.size)
   claim every number, step in @board.plan.steps {
     if @board.held(number) is some(value) { (value is :running(_)) == (step.work is :list(_, _)) }
   }
+  // A start that's been taken is kept for just as long as a job needs it.
+  claim if @start.is_taken() { (@start is :taken(_)) == needs_start(@board) }
+
+pub type ScanStart<A> =
+  | absent  // The scan has no start.
+  | ready(A)
+  | taken(A)  // One of the first piece's jobs still needs it.
+  | spent     // It's been taken, and no job needs it.
+
+internal fn ScanStart.is_taken(self) -> Bool { self is :taken(_) | :spent }
+
+// What the first piece's jobs carry on from.
+fn ScanStart.total<A: Owned + Copy>(self) -> Total<A> {
+  proved require self is not :spent
+
+  match self {
+    :absent => :empty
+    :ready(value) | :taken(value) => :of(value)
+    :spent => panic("a start is kept until the first piece's jobs are done")
+  }
+}
+
+// Whether the first piece has a pass to go. A scan in one piece has only one, which is step 0.
+fn needs_start<V: Owned>(board: Board<V>) -> Bool {
+  proved require board.plan.answer_count >= 1
+
+  not board.is_done(0) or not board.is_done(board.plan.first_answer())
+}
 
 pub data ScanJob<S, A> { id: JobId, work: ScanWork<S, A> }
 
@@ -34,16 +63,12 @@ pub fn Scan.new(name: Str, take source: S, policy: Policy, take start: A? = none
   claim identical(result.pieces, split(old source, policy))
   claim result.board.run == run_id(name, old source, policy)
   claim every step in 0..result.board.plan.steps.size { not result.board.has_result(step) }
-  claim if old start is some(value) {
-    identical(result.start, Total.of(value))
-  } else {
-    result.start is :empty
-  }
+  claim identical(result.start, if old start is some(value) { :ready(value) } else { :absent })
 
   run = run_id(name, source, policy)
   pieces = split(source, policy)
-  first: Total<A> = if take start is some(value) { :of(value) } else { :empty }
-  Scan { start: first, board: Board.new(run, Plan.scan(pieces.size)), pieces }
+  first: ScanStart<A> = if take start is some(value) { :ready(value) } else { :absent }
+  Scan { start: first, board: Board.new(run, Plan.scan(pieces.size)), pieces, values_taken: 0 }
 }
 
 // Returns each job that has been released and has no result yet. It changes nothing, so it also
@@ -77,7 +102,8 @@ pub fn Scan.accept(edit self, take done: JobResult<ScanValue<A>>) -> List<ScanJo
     @board.follows(before, id.number, old done.value)
   }
 
-  claim identical(@pieces, old @pieces) and identical(@start, old @start)
+  claim identical(@pieces, old @pieces) and @values_taken == old @values_taken
+  claim identical(@start, old @start) or (old @start is :taken(_) and @start is :spent)
   claim never panics
 
   // It returns each job that has just become due, once, and no other.
@@ -97,6 +123,7 @@ pub fn Scan.accept(edit self, take done: JobResult<ScanValue<A>>) -> List<ScanJo
   if (done.value is :running(_)) != (@board.plan.steps[step].work is :list(_, _)) { fail :unknown }
 
   released = @board.record(step, take done.value)
+  if @start is :taken(_) and not needs_start(@board) { @start = :spent }
   released.map(next => @job(next))
 }
 
@@ -108,7 +135,23 @@ pub fn Scan.is_finished(self) -> Bool {
   @board.open_count == 0
 }
 
-// Returns the start, if there is one, and then the total up to and including each value.
+// Removes and returns the totals that haven't been taken, in source order, up to the first piece
+// whose second pass has no result yet. A start is ready from the beginning, and comes first.
+pub fn Scan.take_ready(edit self) -> List<A> {
+  claim @board.follows_taking((old self).board) and identical(@pieces, old @pieces)
+  claim @values_taken == old @values_taken + result.size
+
+  totals = concatenated(ready_parts(@start, @board.take_ready()))
+  if @start is :ready(start) {
+    @start = if needs_start(@board) { :taken(start) } else { :spent }
+  }
+
+  @values_taken += totals.size
+  totals
+}
+
+// Returns the start, if there is one, and then the total up to and including each value. It leaves
+// out those that have been taken.
 pub fn Scan.finish(take self) -> List<A> fails Unfinished {
   claim succeeds == (old self).board.is_complete()
   claim never panics except [prelude.Slice.sum]  // It counts the values, to make room for them.
@@ -116,27 +159,36 @@ pub fn Scan.finish(take self) -> List<A> fails Unfinished {
   concatenated(@finish_in_parts())
 }
 
-// Returns the same totals as a list for each piece, which saves moving them all into one. If
-// there's a start, it comes first, in a list of its own.
+// Returns the same totals as a list for each piece that hasn't been taken, which saves moving them
+// all into one. A start that hasn't been taken comes first, in a list of its own.
 pub fn Scan.finish_in_parts(take self) -> List<List<A>> fails Unfinished {
   spec before = (old self).board
-  spec first = before.plan.steps.size - old @pieces.size
-  spec lead = if old @start is :empty { 0 } else { 1 }
+  spec left = old @pieces.size - before.parts_taken
+  spec lead = if old @start is :ready(_) { 1 } else { 0 }
 
   claim never panics
   claim succeeds == before.is_complete()
   claim if succeeds {
-    result.size == lead + old @pieces.size
-      and (if old @start is :of(start) { identical(result[0], [start]) })
-      and every piece in 0..old @pieces.size {
-        before.held(first + piece) is some(:running(totals))
-          and identical(result[lead + piece], totals)
+    result.size == lead + left
+      and (if old @start is :ready(start) { identical(result[0], [start]) })
+      and every at in 0..left {
+        before.held(before.next_part() + at) is some(:running(totals))
+          and identical(result[lead + at], totals)
       }
   }
 
-  answers = (take @board).finish()
+  ready_parts(@start, (take @board).finish())
+}
+
+// Returns the start if it's ready, and then the lists of these second passes.
+fn ready_parts<A: Owned + Copy>(
+  start: ScanStart<A>,
+  take answers: List<ScanValue<A>>,
+) -> List<List<A>> {
+  proved require answers.all(answer => answer is :running(_))
+
   var parts = List<List<A>>()
-  if take @start is :of(start) { parts.push([start]) }
+  if start is :ready(value) { parts.push([value]) }
   for answer in take answers {
     :running(totals) = take answer else panic("a piece's second pass gives running totals")
     parts.push(totals)
@@ -150,9 +202,9 @@ fn Scan.job(self, step: Size) -> ScanJob<S, A> {
   claim result.id.number == step and @is_due(result)
 
   work: ScanWork<S, A> = match @board.plan.steps[step].work {
-    :total(piece) => :total(if piece == 0 { @start } else { :empty }, @pieces[piece])
+    :total(piece) => :total(if piece == 0 { @start.total() } else { :empty }, @pieces[piece])
     :combine(left, right) => :combine(@total(left), @total(right))
-    :list(piece, none) => :scan(@start, @pieces[piece])
+    :list(piece, none) => :scan(@start.total(), @pieces[piece])
     :list(piece, some(before)) => :scan(@total(before), @pieces[piece])
   }
 
@@ -213,7 +265,7 @@ internal spec fn Scan.is_due(self, job: ScanJob<S, A>) -> Bool {
     and match @board.plan.steps[job.id.number].work {
       :total(piece) => job.work is :total(before, given)
         and identical(given, @pieces[piece])
-        and if piece == 0 { identical(before, @start) } else { before is :empty }
+        and if piece == 0 { @start.gives(before) } else { before is :empty }
       :combine(left, right) => job.work is :combine(earlier, later)
         and @board.holds(left, :total(earlier))
         and @board.holds(right, :total(later))
@@ -222,7 +274,16 @@ internal spec fn Scan.is_due(self, job: ScanJob<S, A>) -> Bool {
         and if input is some(step) {
           @board.holds(step, :total(before))
         } else {
-          identical(before, @start)
+          @start.gives(before)
         }
     }
+}
+
+// The start hasn't been dropped, and this is its total.
+internal spec fn ScanStart.gives(self, total: Total<A>) -> Bool {
+  match self {
+    :absent => total is :empty
+    :ready(value) | :taken(value) => identical(total, Total.of(value))
+    :spent => false
+  }
 }

@@ -104,7 +104,7 @@ pub fn Board.progress(self) -> Progress {
   Progress { jobs_done: @slots.size - @open_count, job_count: @slots.size }
 }
 
-fn Board.is_done(self, step: Size) -> Bool { @slots[step] is not :open }
+pub fn Board.is_done(self, step: Size) -> Bool { @slots[step] is not :open }
 
 // Whether a step has been released, and has no result yet.
 fn Board.is_ready(self, step: Size) -> Bool {

@@ -249,10 +249,10 @@ spec fn are_totals(steps: [Step]) -> Bool {
   are_sound(steps) and every step in steps { step.work is not :list(_, _) }
 }
 
-// Only the first `piece_count` pieces are totaled.
+// Only the first `piece_count` pieces are totaled, each by the step that has its number.
 spec fn stay_within(steps: [Step], piece_count: Int) -> Bool {
-  every step in steps {
-    if step.work is :total(piece) { piece < piece_count }
+  every number, step in steps {
+    if step.work is :total(piece) { piece == number and piece < piece_count }
   }
 }
 

@@ -31,12 +31,12 @@ fn reduce_in_rounds<W: Worker>(worker: W, edit run: Reduction<W.Source, W.Value>
   }
 }
 
-fn scan_in_rounds<S: Splittable of Int>(edit run: Scan<S, Int>) {
-  spec is_right = is_associative() and has_right_values(old run)
+fn scan_in_rounds<S: Splittable of Int>(start: Total<Int>, edit run: Scan<S, Int>) {
+  spec is_right = is_associative() and has_right_values(start, old run)
 
   claim succeeds and run.board.is_complete()
-  claim identical(run.pieces, old run.pieces) and run.start == old run.start
-  claim if is_right { has_right_values(run) }
+  claim identical(run.pieces, old run.pieces) and run.start.is_taken() == (old run).start.is_taken()
+  claim if is_right { has_right_values(start, run) }
   claim terminates
 
   while not run.is_finished() {
@@ -45,15 +45,15 @@ fn scan_in_rounds<S: Splittable of Int>(edit run: Scan<S, Int>) {
     jobs = run.jobs()
     spec first = run
     prove every job in jobs {
-      if is_right { is_right_scan_job(first, job) }
+      if is_right { is_right_scan_job(start, first, job) }
     } by {
-      due_scan_job_is_right(run, job)
+      due_scan_job_is_right(start, run, job)
     }
 
     for at, job in jobs {
       invariant run.board.open_count == first.board.open_count - at
       invariant every later in at..jobs.size { run.board.awaits(jobs[later].id.number) }
-      invariant if is_right { has_right_values(run) }
+      invariant if is_right { has_right_values(start, run) }
 
       _ = run.accept(run_scan_job(job))
     }

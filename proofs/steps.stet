@@ -158,41 +158,52 @@ spec fn piece_scan<S: Splittable of Int>(start: Total<Int>, pieces: [S], piece: 
 }
 
 spec fn is_right_value<S: Splittable of Int>(
+  start: Total<Int>,
   run: Scan<S, Int>,
   step: Step,
   value: ScanValue<Int>,
 ) -> Bool {
   match value {
-    :total(total) => is_total_of(total, run.start, run.pieces, step)
+    :total(total) => is_total_of(total, start, run.pieces, step)
     :running(totals) =>
-      step.start < run.pieces.size and totals == piece_scan(run.start, run.pieces, step.start)
+      step.start < run.pieces.size and totals == piece_scan(start, run.pieces, step.start)
   }
 }
 
-spec fn has_right_values<S: Splittable of Int>(run: Scan<S, Int>) -> Bool {
-  every number, step in run.board.plan.steps {
-    if run.board.held(number) is some(value) { is_right_value(run, step, value) }
-  }
+// `start` is the one that the scan was made with, which it may have dropped since.
+spec fn has_right_values<S: Splittable of Int>(start: Total<Int>, run: Scan<S, Int>) -> Bool {
+  (if run.start is :spent { start is :of(_) } else { run.start.gives(start) })
+    and every number, step in run.board.plan.steps {
+      if run.board.held(number) is some(value) { is_right_value(start, run, step, value) }
+    }
 }
 
-spec fn is_right_scan_job<S: Splittable of Int>(run: Scan<S, Int>, job: ScanJob<S, Int>) -> Bool {
+spec fn is_right_scan_job<S: Splittable of Int>(
+  start: Total<Int>,
+  run: Scan<S, Int>,
+  job: ScanJob<S, Int>,
+) -> Bool {
   step = run.board.plan.steps.get(job.id.number) else return false
   match job.work {
     :total(before, piece) =>
-      is_total_of(sequential_total(before, piece.contents()), run.start, run.pieces, step)
-    :combine(left, right) => is_total_of(joined(left, right), run.start, run.pieces, step)
+      is_total_of(sequential_total(before, piece.contents()), start, run.pieces, step)
+    :combine(left, right) => is_total_of(joined(left, right), start, run.pieces, step)
     :scan(before, piece) => step.start < run.pieces.size
-      and sequential_scan(before, piece.contents()) == piece_scan(run.start, run.pieces, step.start)
+      and sequential_scan(before, piece.contents()) == piece_scan(start, run.pieces, step.start)
   }
 }
 
-proof fn due_scan_job_is_right<S: Splittable of Int>(run: Scan<S, Int>, job: ScanJob<S, Int>) {
-  require is_associative(), has_right_values(run), run.is_due(job)
-  claim is_right_scan_job(run, job)
+proof fn due_scan_job_is_right<S: Splittable of Int>(
+  start: Total<Int>,
+  run: Scan<S, Int>,
+  job: ScanJob<S, Int>,
+) {
+  require is_associative(), has_right_values(start, run), run.is_due(job)
+  claim is_right_scan_job(start, run, job)
 
   steps = run.board.plan.steps
   if steps[job.id.number].work is :combine(left, right) {
-    neighbors_join(run.start, run.pieces, steps[left], steps[right])
+    neighbors_join(start, run.pieces, steps[left], steps[right])
   }
 }
 
@@ -221,16 +232,16 @@ proof fn piece_scans_join<S: Splittable of Int>(
   }
 }
 
-fn finish_scan<S: Splittable of Int>(run: Scan<S, Int>) -> List<Int> {
-  spec lead = listed(run.start)
+fn finish_scan<S: Splittable of Int>(start: Total<Int>, run: Scan<S, Int>) -> List<Int> {
+  spec lead = listed(start)
 
   claim succeeds == run.board.is_complete()
-  claim if succeeds and has_right_values(run) {
-    result == lead + sequential_scan(run.start, contents_of(run.pieces))
+  claim if succeeds and has_right_values(start, run) {
+    result == lead + sequential_scan(start, contents_of(run.pieces))
   }
 
-  proof if run.finish_in_parts() returns parts and has_right_values(run) {
-    piece_scans_join(run.start, run.pieces, parts[lead.size..])
+  proof if run.finish_in_parts() returns parts and has_right_values(start, run) {
+    piece_scans_join(start, run.pieces, parts[lead.size..])
   }
 
   run.finish()

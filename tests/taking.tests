@@ -1,8 +1,11 @@
 // Values can be taken from a run before it's finished. Pieces are counted from 1 here.
-import splitjobs { Collection, Items, Policy, Progress, Range, Unfinished, items, range, split }
-import ./helpers { Erratic, label_unless_third, listed, pick }
+import splitjobs {
+  Collection, Items, Policy, Progress, Range, Scan, Unfinished, items, range, split,
+}
+import ./helpers { Erratic, joined, label_unless_third, listed, pick }
 
 fn square(n: Int) -> Int? { n * n }
+fn add(a: Int, b: Int) -> Int { a + b }
 
 test "a collection's values are ready up to the first piece that's missing" {
   var run = Collection<Range, Int>.new("squares", range(0, 10), :pieces(5))
@@ -54,4 +57,59 @@ test "a collection gives just the ready values, whenever they're taken" (
 
   expect run.finish_in_parts() == lists[pieces_taken..]
   expect taken + run.finish() == source.numbers.filter_map(label_unless_third)
+}
+
+test "a scan's start is ready at once, and its jobs still carry on from it" {
+  var run = Scan<Items<Int>, Int>.new("offsets", items([5, 3, 9]), :pieces(each(1..=3)), start: 100)
+  var pending = run.jobs()
+  expect run.take_ready() == [100] and run.values_taken == 1
+  expect run.take_ready().is_empty() and run.jobs() == pending
+
+  while pending.pop() is some(job) { pending.append(run.accept(job.run(n => n, add))) }
+  expect run.finish() == [105, 108, 117]
+}
+
+test "a scan gives just the ready totals, whenever they're taken" (
+  source: Erratic,
+  has_start: Bool,
+  policy: Policy,
+  order: List<u8>,
+  skips: List<Bool>,
+) {
+  // The parts of the answer, from one sequential pass.
+  start: Text? = if has_start { ">" } else { none }
+  var parts = List<List<Text>>(), total: Text = start else ""
+  if has_start { parts.push([total]) }
+  for piece in split(source, policy) {
+    var part = List<Text>()
+    for label in listed(piece).filter_map(label_unless_third) {
+      total += label
+      part.push(total)
+    }
+
+    parts.push(part)
+  }
+
+  var run = Scan<Erratic, Text>.new("run", source, policy, start)
+  var untouched = copy run, is_done = List.filled(run.progress().job_count, false)
+  var pending = run.jobs(), schedule = copy order, taken = List<Text>(), parts_taken = 0
+  lead = if has_start { 1 } else { 0 }
+  while pick(edit pending, edit schedule) is some(job) {
+    done = job.run(label_unless_third, joined)
+    released = run.accept(done)
+    expect released == untouched.accept(done)
+    pending.append(released)
+    is_done[job.id.number] = true
+    if skips.get(job.id.number) == true { continue }
+
+    taken.append(run.take_ready())
+    second_passes = is_done.last_items(parts.size - lead)
+    parts_taken = lead + (second_passes.find(false) else second_passes.size)
+    expect taken == parts[..parts_taken].flat_map(part => part) and run.values_taken == taken.size
+    expect run.jobs() == untouched.jobs()
+    expect run.accept(done) fails :duplicate
+  }
+
+  expect run.finish_in_parts() == parts[parts_taken..]
+  expect taken + run.finish() == parts.flat_map(part => part)
 }
