@@ -28,6 +28,28 @@ pub fn Reduction.new(name: Str, take source: S, policy: Policy) -> Reduction<S, 
   Reduction { board: Board.new(run, Plan.reduction(pieces.size)), pieces }
 }
 
+// Returns the coordinator as it was when it gave this checkpoint.
+pub fn Reduction.resume(
+  name: Str,
+  take source: S,
+  policy: Policy,
+  take saved: Checkpoint<A>,
+) -> Reduction<S, A> fails BadCheckpoint {
+  Checkpoint { run, marks, held, values_taken } = take saved
+  if run != run_id(name, source, policy) { fail :other_run }
+  :reduction(results) = take held else fail :damaged
+
+  pieces = split(source, policy)
+  board = Board.restore(run, Plan.reduction(pieces.size), marks, results) else fail :damaged
+  if board.parts_taken != 0 or values_taken != 0 { fail :damaged }
+  Reduction { pieces, board }
+}
+
+pub fn Reduction.checkpoint(self) -> Checkpoint<A> {
+  held = Held.reduction(@board.held_results())
+  Checkpoint { run: @board.run, marks: @board.marks(), held, values_taken: 0 }
+}
+
 // Returns each job that has been released and has no result yet. It changes nothing, so it also
 // makes the jobs again if a worker lost them.
 pub fn Reduction.jobs(self) -> List<ReduceJob<S, A>> {

@@ -3,7 +3,7 @@
 
 pub module
 
-part sources, splitting, totals, reduction, collection, scan
+part sources, splitting, totals, checkpoints, reduction, collection, scan
 
 import bytes { Bytes }
 import json { Json }
@@ -12,6 +12,7 @@ import ./engine/plan { Plan }
 
 pub type RunId = board.RunId
 pub type JobId = board.JobId
+pub type Mark = board.Mark
 pub type Progress = board.Progress
 pub type Refusal = board.Refusal
 pub type Unfinished = board.Unfinished

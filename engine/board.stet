@@ -40,6 +40,22 @@ pub data Progress { jobs_done: Size, job_count: Size }
 // answer is kept until it's taken.
 type Slot<V: Owned> = open | held(V) | spent | taken
 
+// What has become of a job's result, as a checkpoint records it.
+pub type Mark =
+  | open   // The job has no result yet.
+  | held   // A job or the rest of the answer needs the result.
+  | spent  // Each job that needed the result is done.
+  | taken  // The result was a part of the answer, and has been taken.
+
+fn Slot.mark(self) -> Mark {
+  match self {
+    :open => :open
+    :held(_) => :held
+    :spent => :spent
+    :taken => :taken
+  }
+}
+
 pub type Board<V: Owned> {
   pub readonly run: RunId,
   pub readonly plan: Plan,
@@ -73,6 +89,61 @@ pub fn Board.new(take run: RunId, take plan: Plan) -> Board<V> {
   Board { run, plan, users, slots, open_count: count, parts_taken: 0 }
 }
 
+// Makes a board again from its `marks` and `held_results`. Returns none if no board with this plan
+// could have given them.
+pub fn Board.restore(
+  take run: RunId,
+  take plan: Plan,
+  marks: [Mark],
+  take results: List<V>,
+) -> Board<V>? {
+  claim never panics
+
+  if marks.size != plan.steps.size or results.size != marks.count(mark => mark is :held) {
+    return none
+  }
+
+  users = users_of(plan)
+  if not every step in 0..marks.size { is_possible(plan, users, marks, step) } { return none }
+
+  parts_taken =
+    marks[plan.first_answer()..].find_where(mark => mark is not :taken) else plan.answer_count
+  slots = filled_slots(marks, results)
+  Board { run, plan, users, open_count: slots.count(slot => slot is :open), slots, parts_taken }
+}
+
+// Whether a run could have left a step with its mark, beside the marks that the others have.
+fn is_possible(plan: Plan, users: [List<Size>], marks: [Mark], step: Size) -> Bool {
+  proved require are_users(plan, users) and step < marks.size and marks.size == plan.steps.size
+
+  first = plan.first_answer()
+  was_released = plan.steps[step].inputs().all(input => marks[input] is not :open)
+  is_needed = step >= first or users[step].any(user => marks[user] is :open)
+  match marks[step] {
+    :open => true
+    :held => was_released and is_needed
+    :spent => was_released and not is_needed
+    :taken => was_released and (step == first or (step > first and marks[step - 1] is :taken))
+  }
+}
+
+fn filled_slots<V: Owned>(marks: [Mark], take results: List<V>) -> List<Slot<V>> {
+  proved require results.size == marks.count(mark => mark is :held)
+
+  var slots = List<Slot<V>>()
+  results.reverse()
+  for mark in marks {
+    slots.push(match mark {
+      :open => :open
+      :held => :held(results.pop() else panic("each mark that's held has a result"))
+      :spent => :spent
+      :taken => :taken
+    })
+  }
+
+  slots
+}
+
 fn users_of(plan: Plan) -> List<List<Size>> {
   claim are_users(plan, result)
 
@@ -102,6 +173,18 @@ pub fn Board.progress(self) -> Progress {
   claim never panics
 
   Progress { jobs_done: @slots.size - @open_count, job_count: @slots.size }
+}
+
+pub fn Board.marks(self) -> List<Mark> { @slots.map(slot => slot.mark()) }
+
+// Returns the result of each step whose mark is `held`, in order.
+pub fn Board.held_results<V: Owned + Copy>(self) -> List<V> {
+  var results = List<V>()
+  for slot in @slots {
+    if slot is :held(value) { results.push(value) }
+  }
+
+  results
 }
 
 pub fn Board.is_done(self, step: Size) -> Bool { @slots[step] is not :open }

@@ -1,0 +1,26 @@
+// What a coordinator saves, so that its run can be resumed after a restart.
+
+part of splitjobs
+
+// `marks` has an entry for each job, by its number. The values are kept apart from the marks, since
+// room for one in every entry would make a checkpoint of large arrays enormous.
+pub data Checkpoint<A> { run: RunId, marks: List<Mark>, held: Held<A>, values_taken: Int }
+
+pub Checkpoint<A: Json> is Json
+pub Checkpoint<A: Bytes<For>> is Bytes
+
+// The kind of run, and the result of each job whose mark is `held`, in order.
+pub type Held<A> = | reduction(results: List<Total<A>>)
+
+pub type BadCheckpoint =
+  | other_run  // Its run had another name, size of source or number of pieces wanted.
+  | damaged    // No run of this kind could have been in its state.
+
+BadCheckpoint is Shown {
+  fn text(self) -> Text {
+    match self {
+      :other_run => "the checkpoint is another run's"
+      :damaged => "the checkpoint is damaged"
+    }
+  }
+}
