@@ -10,7 +10,10 @@ pub Checkpoint<A: Json> is Json
 pub Checkpoint<A: Bytes<For>> is Bytes
 
 // The kind of run, and the result of each job whose mark is `held`, in order.
-pub type Held<A> = | reduction(results: List<Total<A>>)
+pub type Held<A> =
+  | collection(results: List<List<A>>)
+  | reduction(results: List<Total<A>>)
+  | scan(start: ScanStart<A>, results: List<ScanValue<A>>)
 
 pub type BadCheckpoint =
   | other_run  // Its run had another name, size of source or number of pieces wanted.
@@ -23,4 +26,14 @@ BadCheckpoint is Shown {
       :damaged => "the checkpoint is damaged"
     }
   }
+}
+
+// A source's size doesn't limit its values, since it may be an estimate. But no run gets this far,
+// which would take 146 years at a billion values a second, and a larger count could soon overflow.
+internal const max_values_taken = 1 << 62
+
+// Until a piece has been taken, the only value that can have been is a scan's start.
+fn could_have_taken(count: Int, is_start_taken: Bool, pieces_taken: Size) -> Bool {
+  from_start = if is_start_taken { 1 } else { 0 }
+  if pieces_taken == 0 { count == from_start } else { count >= from_start }
 }

@@ -9,6 +9,7 @@ pub type Collection<S: Splittable, A: Owned> {
   pub readonly values_taken: Count,
 }
   claim @board.plan.is_collection(@pieces.size)
+  claim could_have_taken(@values_taken, false, @board.parts_taken)
 
 pub data CollectJob<S> { id: JobId, piece: S }
 
@@ -24,6 +25,29 @@ pub fn Collection.new(name: Str, take source: S, policy: Policy) -> Collection<S
   run = run_id(name, source, policy)
   pieces = split(source, policy)
   Collection { board: Board.new(run, Plan.collection(pieces.size)), pieces, values_taken: 0 }
+}
+
+// Returns the coordinator as it was when it gave this checkpoint.
+pub fn Collection.resume(
+  name: Str,
+  take source: S,
+  policy: Policy,
+  take saved: Checkpoint<A>,
+) -> Collection<S, A> fails BadCheckpoint {
+  Checkpoint { run, marks, held, values_taken } = take saved
+  if run != run_id(name, source, policy) { fail :other_run }
+  :collection(results) = take held else fail :damaged
+  if not 0 <= values_taken <= max_values_taken { fail :damaged }
+
+  pieces = split(source, policy)
+  board = Board.restore(run, Plan.collection(pieces.size), marks, results) else fail :damaged
+  if not could_have_taken(values_taken, false, board.parts_taken) { fail :damaged }
+  Collection { pieces, board, values_taken }
+}
+
+pub fn Collection.checkpoint<S: Splittable, A: Owned + Copy>(self) -> Checkpoint<A> {
+  held = Held.collection(@board.held_results())
+  Checkpoint { run: @board.run, marks: @board.marks(), held, values_taken: @values_taken }
 }
 
 // Returns each job that has no result yet. All of them are released from the start.

@@ -14,8 +14,8 @@ pub type Scan<S: Splittable, A: Owned + Copy> {
   claim every number, step in @board.plan.steps {
     if @board.held(number) is some(value) { (value is :running(_)) == (step.work is :list(_, _)) }
   }
-  // A start that's been taken is kept for just as long as a job needs it.
-  claim if @start.is_taken() { (@start is :taken(_)) == needs_start(@board) }
+  claim @start.suits(@board)
+  claim could_have_taken(@values_taken, @start.is_taken(), @board.parts_taken)
 
 pub type ScanStart<A> =
   | absent  // The scan has no start.
@@ -33,6 +33,18 @@ fn ScanStart.total<A: Owned + Copy>(self) -> Total<A> {
     :absent => :empty
     :ready(value) | :taken(value) => :of(value)
     :spent => panic("a start is kept until the first piece's jobs are done")
+  }
+}
+
+// A start is taken before any piece is, and is then kept for just as long as a job needs it.
+fn ScanStart.suits<A: Owned>(self, board: Board<ScanValue<A>>) -> Bool {
+  proved require board.plan.answer_count >= 1
+
+  match self {
+    :absent => true
+    :ready(_) => board.parts_taken == 0
+    :taken(_) => needs_start(board)
+    :spent => not needs_start(board)
   }
 }
 
@@ -57,6 +69,14 @@ pub type ScanWork<S, A> =
 // A job whose work is `scan` gives running totals, and the others give one total.
 pub type ScanValue<A> = total(Total<A>) | running(List<A>)
 
+fn ScanValue.suits(self, step: Step) -> Bool { (self is :running(_)) == (step.work is :list(_, _)) }
+
+fn has_right_kinds<A: Owned>(board: Board<ScanValue<A>>) -> Bool {
+  every number, step in board.plan.steps {
+    board.mark(number) is not :held or board.input(number).suits(step)
+  }
+}
+
 // A start counts as one more value, in front of the source's. So a start of 0 turns the sizes 5, 3
 // into the offsets 0, 5, 8. Don't use one name for two runs whose results could get mixed up.
 pub fn Scan.new(name: Str, take source: S, policy: Policy, take start: A? = none) -> Scan<S, A> {
@@ -69,6 +89,30 @@ pub fn Scan.new(name: Str, take source: S, policy: Policy, take start: A? = none
   pieces = split(source, policy)
   first: ScanStart<A> = if take start is some(value) { :ready(value) } else { :absent }
   Scan { start: first, board: Board.new(run, Plan.scan(pieces.size)), pieces, values_taken: 0 }
+}
+
+// Returns the coordinator as it was when it gave this checkpoint, which holds its start.
+pub fn Scan.resume(
+  name: Str,
+  take source: S,
+  policy: Policy,
+  take saved: Checkpoint<A>,
+) -> Scan<S, A> fails BadCheckpoint {
+  Checkpoint { run, marks, held, values_taken } = take saved
+  if run != run_id(name, source, policy) { fail :other_run }
+  :scan(start, results) = take held else fail :damaged
+  if not 0 <= values_taken <= max_values_taken { fail :damaged }
+
+  pieces = split(source, policy)
+  board = Board.restore(run, Plan.scan(pieces.size), marks, results) else fail :damaged
+  if not has_right_kinds(board) or not start.suits(board) { fail :damaged }
+  if not could_have_taken(values_taken, start.is_taken(), board.parts_taken) { fail :damaged }
+  Scan { start, pieces, board, values_taken }
+}
+
+pub fn Scan.checkpoint(self) -> Checkpoint<A> {
+  held = Held.scan(@start, @board.held_results())
+  Checkpoint { run: @board.run, marks: @board.marks(), held, values_taken: @values_taken }
 }
 
 // Returns each job that has been released and has no result yet. It changes nothing, so it also
@@ -120,7 +164,7 @@ pub fn Scan.accept(edit self, take done: JobResult<ScanValue<A>>) -> List<ScanJo
   step = @board.awaited_step(done.id)
 
   // No job that this run released can have given a result of the other kind.
-  if (done.value is :running(_)) != (@board.plan.steps[step].work is :list(_, _)) { fail :unknown }
+  if not done.value.suits(@board.plan.steps[step]) { fail :unknown }
 
   released = @board.record(step, take done.value)
   if @start is :taken(_) and not needs_start(@board) { @start = :spent }

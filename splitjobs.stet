@@ -8,7 +8,7 @@ part sources, splitting, totals, checkpoints, reduction, collection, scan
 import bytes { Bytes }
 import json { Json }
 import ./engine/board { Board }
-import ./engine/plan { Plan }
+import ./engine/plan { Plan, Step }
 
 pub type RunId = board.RunId
 pub type JobId = board.JobId

@@ -175,6 +175,7 @@ pub fn Board.progress(self) -> Progress {
   Progress { jobs_done: @slots.size - @open_count, job_count: @slots.size }
 }
 
+pub fn Board.mark(self, step: Size) -> Mark { @slots[step].mark() }
 pub fn Board.marks(self) -> List<Mark> { @slots.map(slot => slot.mark()) }
 
 // Returns the result of each step whose mark is `held`, in order.
@@ -216,7 +217,7 @@ pub fn Board.ready_steps(self) -> List<Size> {
   ready
 }
 
-// Returns the result of a step that a ready step needs.
+// Returns a result that's held, as each one that a ready step needs is.
 pub fn Board.input(self, step: Size) -> read V {
   proved require @held(step) is not none
   claim @holds(step, result)

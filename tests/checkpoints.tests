@@ -1,7 +1,10 @@
 // A run can be saved at any point, and resumed. Pieces are counted from 1 here.
 import bytes { Anywhere, Bytes }
 import json { Json }
-import splitjobs { BadCheckpoint, Checkpoint, Items, Policy, Progress, Reduction, items }
+import splitjobs {
+  BadCheckpoint, Checkpoint, Collection, Items, Policy, Progress, Range, Reduction, Scan, items,
+  range,
+}
 import ./helpers { Erratic, joined, label_unless_third, pick }
 
 fn through_json<A: Json + Owned>(saved: Checkpoint<A>) -> Checkpoint<A> {
@@ -86,6 +89,136 @@ test "a reduction that's resumed after each result acts like one that never was"
   }
 
   expect resumed.finish() == steady.finish()
+}
+
+test "a resumed collection gives the values again that were taken after it was saved" {
+  var lost = Collection<Range, Int>.new("squares", range(0, 10), :pieces(5))
+  results = lost.jobs().map(job => job.run(n => some(n * n)))
+  for piece in [2, 4, 1] { lost.accept(results[piece - 1]) }
+  expect lost.take_ready() == [0, 1, 4, 9]
+  saved = lost.checkpoint()
+  expect saved.held == :collection([[36, 49]])
+  lost.accept(results[2])
+  expect lost.take_ready() == [16, 25, 36, 49]
+
+  var run = Collection<Range, Int>.resume("squares", range(0, 10), :pieces(5), saved)
+  expect run.values_taken == 4 and run.jobs().map(job => job.id) == [results[2].id, results[4].id]
+  run.accept(results[2])
+  expect run.take_ready() == [16, 25, 36, 49]
+}
+
+test "a collection that's resumed after each result acts like one that never was" (
+  source: Erratic,
+  policy: Policy,
+  order: List<u8>,
+  skips: List<Bool>,
+) {
+  var steady = Collection<Erratic, Text>.new("run", source, policy)
+  var resumed = copy steady, pending = steady.jobs(), schedule = copy order
+  while pick(edit pending, edit schedule) is some(job) {
+    done = job.run(label_unless_third)
+    steady.accept(done)
+    resumed.accept(done)
+    if skips.get(job.id.number) != true { expect resumed.take_ready() == steady.take_ready() }
+
+    saved = through_bytes(through_json(resumed.checkpoint()))
+    resumed = Collection.resume("run", source, policy, saved)
+    expect resumed.jobs() == steady.jobs() and resumed.progress() == steady.progress()
+    expect resumed.values_taken == steady.values_taken
+    expect resumed.accept(done) fails :duplicate
+  }
+
+  expect resumed.finish_in_parts() == steady.finish_in_parts()
+}
+
+fn add(a: Int, b: Int) -> Int { a + b }
+
+test "a scan's start is taken once, and its jobs carry on from it after a restart" {
+  sizes = items([5, 3, 9, 2, 4, 1])
+  var run = Scan<Items<Int>, Int>.new("offsets", sizes, :pieces(3), start: 100)
+  expect run.take_ready() == [100]
+  run = Scan.resume("offsets", sizes, :pieces(3), through_bytes(run.checkpoint()))
+  expect run.take_ready().is_empty()
+
+  // The job with the highest number is the second pass of piece 3.
+  for _ in 1..run.progress().job_count { _ = run.accept(run.jobs()[0].run(n => n, add)) }
+  expect run.take_ready() == [105, 108, 117, 119] and run.values_taken == 5
+  _ = run.accept(run.jobs()[0].run(n => n, add))
+  expect run.finish() == [123, 124]
+}
+
+test "a start that's been taken is saved until both of the first piece's passes are done" {
+  var run = Scan<Range, Int>.new("sums", range(0, 4), :pieces(2), start: 100)
+  var passes = run.jobs()
+  if each(false, true) { passes.reverse() }
+  _ = run.take_ready()
+  for job in passes {
+    expect run.checkpoint().held is :scan(:taken(100), _)
+    _ = run.accept(job.run(n => n, add))
+  }
+
+  expect run.checkpoint().held is :scan(:spent, _)
+}
+
+test "a scan that's resumed after each result acts like one that never was" (
+  source: Erratic,
+  has_start: Bool,
+  policy: Policy,
+  order: List<u8>,
+  skips: List<Bool>,
+) {
+  var steady = Scan<Erratic, Text>.new("run", source, policy, if has_start { ">" } else { none })
+  var resumed = copy steady, pending = steady.jobs(), schedule = copy order
+  while pick(edit pending, edit schedule) is some(job) {
+    done = job.run(label_unless_third, joined)
+    released = steady.accept(done)
+    expect resumed.accept(done) == released
+    pending.append(released)
+    if skips.get(job.id.number) != true { expect resumed.take_ready() == steady.take_ready() }
+
+    resumed = Scan.resume("run", source, policy, through_bytes(through_json(resumed.checkpoint())))
+    expect resumed.jobs() == steady.jobs() and resumed.progress() == steady.progress()
+    expect resumed.values_taken == steady.values_taken
+    expect resumed.accept(done) fails :duplicate
+  }
+
+  expect resumed.finish_in_parts() == steady.finish_in_parts()
+}
+
+// In one piece, each kind of run has one job, so only the kind tells these checkpoints apart.
+test "one kind of run's checkpoint doesn't resume as another kind" {
+  source = range(0, 4)
+  kind = each(0..3)
+  saved = through_bytes(
+    through_json(
+      [
+        Collection<Range, Int>.new("run", source, :pieces(1)).checkpoint(),
+        Reduction<Range, Int>.new("run", source, :pieces(1)).checkpoint(),
+        Scan<Range, Int>.new("run", source, :pieces(1)).checkpoint(),
+      ][kind]
+    )
+  )
+
+  if kind != 0 {
+    expect Collection.resume("run", source, :pieces(1), saved) fails :damaged
+  }
+
+  if kind != 1 {
+    expect Reduction.resume("run", source, :pieces(1), saved) fails :damaged
+  }
+
+  if kind != 2 {
+    expect Scan.resume("run", source, :pieces(1), saved) fails :damaged
+  }
+
+  expect Collection.resume("other", source, :pieces(1), saved) fails :other_run
+  expect Scan.resume("other", source, :pieces(1), saved) fails :other_run
+}
+
+// None is a value like any other here, which mustn't come back as a start or a result that's
+// absent.
+test "any checkpoint of optional values goes through JSON and bytes" (saved: Checkpoint<Int?>) {
+  expect through_json(saved) == saved and through_bytes(saved) == saved
 }
 
 expect "{BadCheckpoint.other_run}" == "the checkpoint is another run's"
