@@ -95,9 +95,12 @@ pub fn Collection.is_finished(self) -> Bool {
 // that has no result yet.
 pub fn Collection.take_ready(edit self) -> List<A> {
   claim @board.follows_taking((old self).board) and identical(@pieces, old @pieces)
+  claim identical(result, (old self).lists_until(@board.parts_taken).flat_map(part => part))
   claim @values_taken == old @values_taken + result.size
 
-  values = concatenated(@board.take_ready())
+  parts = @board.take_ready()
+  prove identical(parts, (old self).lists_until(@board.parts_taken))
+  values = concatenated(parts)
   @values_taken += values.size
   values
 }
@@ -156,4 +159,9 @@ internal spec fn Collection.is_due(self, job: CollectJob<S>) -> Bool {
   job.id.run == @board.run
     and @board.awaits(job.id.number)
     and identical(job.piece, @pieces[job.id.number])
+}
+
+// The lists that are held for the pieces from the first that hasn't been taken up to `end`.
+internal spec fn Collection.lists_until(self, end: Int) -> [List<A>] {
+  range_list(@board.parts_taken, end).map(piece => @board.held(piece) else [])
 }

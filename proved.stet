@@ -5,15 +5,15 @@
 // comes to an end, with the answer, and without a refusal in the rounds.
 //
 // No run panics, with two exceptions that are for want of room. Splitting and planning recurse, and
-// halve their work at each level, and `finish` adds up the sizes of the answer's parts. A
-// histogram's law leaves panics out, since its own functions add with a guard.
+// halve their work at each level, and taking or finishing adds up the sizes of the answer's parts.
+// A histogram's law leaves panics out, since its own functions add with a guard.
 
 part proofs/steps, proofs/rounds, proofs/workers
 
 import ./engine/plan { Step }
 import ./splitjobs { Items, JobResult, Policy, Range, Splittable, Total, contents_of, split }
 import ./splitjobs { CollectJob, Collection, ReduceJob, ReduceWork, Reduction }
-import ./splitjobs { Scan, ScanJob, ScanValue, ScanWork }
+import ./splitjobs { Scan, ScanJob, ScanValue, ScanWork, max_values_taken }
 
 // The user's functions. A proof knows nothing of a pure operation, except that it gives the same
 // result for the same arguments, so the laws hold whatever these do.
@@ -40,6 +40,7 @@ pub type Move<V> =
   | run(Size)            // Runs a job that was handed out at any time, even one that's done.
   | ask_again            // Calls `jobs()`, as a caller does in each round, or when jobs were lost.
   | stray(JobResult<V>)  // Offers any result at all, unless it has the id of a job that's due.
+  | take_ready           // Takes the values that are ready, unless the run is a reduction.
 
 pub type ReduceMove = Move<Total<Int>>
 pub type FoldMove = Move<Total<Tally>>
@@ -189,6 +190,7 @@ fn reduce_by<W: Worker>(
       :ask_again => run.jobs()
       :stray(done) if run.jobs().any(job => job.id == done.id) => continue
       :stray(done) => run.accept(done) catch _ { continue }
+      :take_ready => continue
     }
 
     prove has_right_totals(worker, run)
@@ -200,7 +202,8 @@ fn reduce_by<W: Worker>(
   run.finish()
 }
 
-// A scan's answer is its start, and then the running totals of one sequential pass.
+// What's taken from a scan, followed by what finishing gives, is its start and then the running
+// totals of one sequential pass.
 fn scan<S: Splittable of Int>(
   source: S,
   policy: Policy,
@@ -217,7 +220,7 @@ fn scan<S: Splittable of Int>(
 
   before = as_total(start)
   var run = Scan<S, Int>.new("run", source, policy, start)
-  var released = run.jobs()
+  var released = run.jobs(), taken = List<Int>()
   spec first = run
   prove every job in released {
     if is_associative() { is_right_scan_job(before, first, job) }
@@ -226,6 +229,8 @@ fn scan<S: Splittable of Int>(
   }
 
   for move in moves {
+    invariant run.values_taken == taken.size
+    invariant if is_associative() { taken == taken_totals(before, run) }
     invariant if is_associative() {
       has_right_values(before, run)
         and every job in released { is_right_scan_job(before, first, job) }
@@ -236,6 +241,10 @@ fn scan<S: Splittable of Int>(
       :ask_again => run.jobs()
       :stray(done) if run.jobs().any(job => job.id == done.id) => continue
       :stray(done) => run.accept(done) catch _ { continue }
+      :take_ready => {
+        taken.append(take_totals(before, edit run))
+        continue
+      }
     }
 
     prove if is_associative() { has_right_values(before, run) }
@@ -251,19 +260,21 @@ fn scan<S: Splittable of Int>(
   }
 
   scan_in_rounds(before, edit run)
-  finish_scan(before, run)
+  taken + finish_scan(before, run)
 }
 
-// A collection's answer is the values of one sequential pass.
+// What's taken from a collection, followed by what finishing gives, is the values of one sequential
+// pass.
 fn collect<S: Splittable of Int>(source: S, policy: Policy, moves: [CollectMove]) -> List<Int> {
   claim succeeds and result == sequential_values(source.contents())
   claim terminates
   claim never panics except ["deep recursion", prelude.Slice.sum]
 
   var run = Collection<S, Int>.new("run", source, policy)
-  var released = run.jobs()
+  var released = run.jobs(), taken = List<Int>()
   spec pieces = run.pieces
   for move in moves {
+    invariant taken == taken_values(run) and run.values_taken == taken.size
     invariant identical(run.pieces, pieces) and has_right_lists(run)
     invariant every job in released {
       pieces.get(job.id.number) is some(piece) and identical(job.piece, piece)
@@ -274,11 +285,12 @@ fn collect<S: Splittable of Int>(source: S, policy: Policy, moves: [CollectMove]
       :ask_again => released.append(run.jobs())
       :stray(done) if run.jobs().any(job => job.id == done.id) => continue
       :stray(done) => run.accept(done) catch _ {}
+      :take_ready => taken.append(take_values(edit run))
     }
   }
 
   collect_the_rest(edit run)
-  finish_collection(run)
+  taken + finish_collection(run)
 }
 
 // Returns whether a new coordinator accepts a result for one of an earlier one's jobs. If it does,

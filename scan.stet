@@ -182,10 +182,24 @@ pub fn Scan.is_finished(self) -> Bool {
 // Removes and returns the totals that haven't been taken, in source order, up to the first piece
 // whose second pass has no result yet. A start is ready from the beginning, and comes first.
 pub fn Scan.take_ready(edit self) -> List<A> {
+  spec lead = (old @start).ready_values()
+
   claim @board.follows_taking((old self).board) and identical(@pieces, old @pieces)
+  claim identical(result, lead + (old self).lists_until(@board.parts_taken).flat_map(part => part))
+  claim if old @start is :ready(start) {
+    @start is :spent or identical(@start, ScanStart.taken(start))
+  } else {
+    identical(@start, old @start)
+  }
+
   claim @values_taken == old @values_taken + result.size
 
-  totals = concatenated(ready_parts(@start, @board.take_ready()))
+  parts = ready_parts(@start, @board.take_ready())
+  spec lists = (old self).lists_until(@board.parts_taken)
+  prove parts.size == lead.size + lists.size
+  prove every at in 0..lists.size { identical(parts[lead.size + at], lists[at]) }
+  prove identical(parts[lead.size..], lists)
+  totals = concatenated(parts)
   if @start is :ready(start) {
     @start = if needs_start(@board) { :taken(start) } else { :spent }
   }
@@ -229,7 +243,14 @@ fn ready_parts<A: Owned + Copy>(
   start: ScanStart<A>,
   take answers: List<ScanValue<A>>,
 ) -> List<List<A>> {
+  spec lead = if start is :ready(_) { 1 } else { 0 }
+
   proved require answers.all(answer => answer is :running(_))
+  claim result.size == lead + old answers.size
+  claim if start is :ready(value) { identical(result[0], [value]) }
+  claim every at, answer in old answers {
+    answer is :running(totals) and identical(result[lead + at], totals)
+  }
 
   var parts = List<List<A>>()
   if start is :ready(value) { parts.push([value]) }
@@ -321,6 +342,20 @@ internal spec fn Scan.is_due(self, job: ScanJob<S, A>) -> Bool {
           @start.gives(before)
         }
     }
+}
+
+// The lists that are held for the pieces from the first that hasn't been taken up to `end`.
+internal spec fn Scan.lists_until(self, end: Int) -> [List<A>] {
+  range_list(@board.parts_taken, end).map(piece => {
+    match @board.held(@board.plan.first_answer() + piece) {
+      some(:running(totals)) => totals
+      else => []
+    }
+  })
+}
+
+internal spec fn ScanStart.ready_values(self) -> [A] {
+  if self is :ready(value) { [value] } else { [] }
 }
 
 // The start hasn't been dropped, and this is its total.

@@ -97,6 +97,7 @@ pub fn Board.restore(
   marks: [Mark],
   take results: List<V>,
 ) -> Board<V>? {
+  claim if result is some(board) { board.run == old run and identical(board.plan, old plan) }
   claim never panics
 
   if marks.size != plan.steps.size or results.size != marks.count(mark => mark is :held) {
@@ -129,10 +130,13 @@ fn is_possible(plan: Plan, users: [List<Size>], marks: [Mark], step: Size) -> Bo
 
 fn filled_slots<V: Owned>(marks: [Mark], take results: List<V>) -> List<Slot<V>> {
   proved require results.size == marks.count(mark => mark is :held)
+  claim result.size == marks.size and every step, slot in result { slot.mark() == marks[step] }
 
   var slots = List<Slot<V>>()
   results.reverse()
-  for mark in marks {
+  for step, mark in marks {
+    invariant results.size == marks[step..].count(later => later is :held)
+
     slots.push(match mark {
       :open => :open
       :held => :held(results.pop() else panic("each mark that's held has a result"))

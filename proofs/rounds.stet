@@ -35,7 +35,8 @@ fn scan_in_rounds<S: Splittable of Int>(start: Total<Int>, edit run: Scan<S, Int
   spec is_right = is_associative() and has_right_values(start, old run)
 
   claim succeeds and run.board.is_complete()
-  claim identical(run.pieces, old run.pieces) and run.start.is_taken() == (old run).start.is_taken()
+  claim identical(run.pieces, old run.pieces)
+    and taken_totals(start, run) == taken_totals(start, old run)
   claim if is_right { has_right_values(start, run) }
   claim terminates
 
@@ -63,6 +64,7 @@ fn scan_in_rounds<S: Splittable of Int>(start: Total<Int>, edit run: Scan<S, Int
 // A collection's jobs are all due at once, so it takes one round.
 fn collect_the_rest<S: Splittable of Int>(edit run: Collection<S, Int>) {
   claim succeeds and run.board.is_complete() and identical(run.pieces, old run.pieces)
+  claim run.board.parts_taken == old run.board.parts_taken
   claim if has_right_lists(old run) { has_right_lists(run) }
 
   jobs = run.jobs()

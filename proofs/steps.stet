@@ -219,29 +219,57 @@ proof fn scans_continue(before: Total<Int>, front: [Int], back: [Int]) {
 proof fn piece_scans_join<S: Splittable of Int>(
   start: Total<Int>,
   pieces: [S],
+  from: Int,
   parts: [List<Int>],
 ) {
-  require parts.size <= pieces.size
-  require every piece, part in parts { part == piece_scan(start, pieces, piece) }
-  claim parts.flat_map(part => part) == sequential_scan(start, contents_of(pieces[..parts.size]))
+  require 0 <= from and from + parts.size <= pieces.size
+  require every at, part in parts { part == piece_scan(start, pieces, from + at) }
+  claim sequential_scan(start, contents_of(pieces[..from])) + parts.flat_map(part => part)
+    == sequential_scan(start, contents_of(pieces[..from + parts.size]))
 
   if parts.size > 0 {
-    last = parts.size - 1
-    piece_scans_join(start, pieces, parts[..last])
+    last = from + parts.size - 1
+    piece_scans_join(start, pieces, from, parts[..parts.size - 1])
     scans_continue(start, contents_of(pieces[..last]), pieces[last].contents())
   }
 }
 
-fn finish_scan<S: Splittable of Int>(start: Total<Int>, run: Scan<S, Int>) -> List<Int> {
-  spec lead = listed(start)
+// The part of the sequential answer that belongs to the start and the pieces that have been taken.
+spec fn taken_totals<S: Splittable of Int>(start: Total<Int>, run: Scan<S, Int>) -> [Int] {
+  if run.start is :ready(_) { return [] }
+  listed(start) + sequential_scan(start, contents_of(run.pieces[..run.board.parts_taken]))
+}
 
+fn take_totals<S: Splittable of Int>(start: Total<Int>, edit run: Scan<S, Int>) -> List<Int> {
+  spec before = old run
+
+  proved require run.values_taken <= max_values_taken
+  claim identical(run.pieces, before.pieces) and identical(run.board.plan, before.board.plan)
+  claim run.board.run == before.board.run and run.values_taken == before.values_taken + result.size
+  claim if has_right_values(start, before) {
+    has_right_values(start, run)
+      and taken_totals(start, before) + result == taken_totals(start, run)
+  }
+
+  totals = run.take_ready()
+  proof if has_right_values(start, before) {
+    parts = before.lists_until(run.board.parts_taken)
+    piece_scans_join(start, run.pieces, before.board.parts_taken, parts)
+  }
+
+  totals
+}
+
+fn finish_scan<S: Splittable of Int>(start: Total<Int>, run: Scan<S, Int>) -> List<Int> {
   claim succeeds == run.board.is_complete()
   claim if succeeds and has_right_values(start, run) {
-    result == lead + sequential_scan(start, contents_of(run.pieces))
+    taken_totals(start, run) + result
+      == listed(start) + sequential_scan(start, contents_of(run.pieces))
   }
 
   proof if run.finish_in_parts() returns parts and has_right_values(start, run) {
-    piece_scans_join(start, run.pieces, parts[lead.size..])
+    lead = run.start.ready_values().size
+    piece_scans_join(start, run.pieces, run.board.parts_taken, parts[lead..])
   }
 
   run.finish()
@@ -267,26 +295,53 @@ proof fn values_continue(front: [Int], back: [Int]) {
   if back.size > 0 { values_continue(front, back[..back.size - 1]) }
 }
 
-proof fn piece_values_join<S: Splittable of Int>(pieces: [S], parts: [List<Int>]) {
-  require parts.size <= pieces.size
-  require every piece, part in parts { part == sequential_values(pieces[piece].contents()) }
-  claim parts.flat_map(part => part) == sequential_values(contents_of(pieces[..parts.size]))
+proof fn piece_values_join<S: Splittable of Int>(pieces: [S], from: Int, parts: [List<Int>]) {
+  require 0 <= from and from + parts.size <= pieces.size
+  require every at, part in parts { part == sequential_values(pieces[from + at].contents()) }
+  claim sequential_values(contents_of(pieces[..from])) + parts.flat_map(part => part)
+    == sequential_values(contents_of(pieces[..from + parts.size]))
 
   if parts.size > 0 {
-    last = parts.size - 1
-    piece_values_join(pieces, parts[..last])
+    last = from + parts.size - 1
+    piece_values_join(pieces, from, parts[..parts.size - 1])
     values_continue(contents_of(pieces[..last]), pieces[last].contents())
   }
+}
+
+// The part of the sequential answer that belongs to the pieces that have been taken.
+spec fn taken_values<S: Splittable of Int>(run: Collection<S, Int>) -> [Int] {
+  sequential_values(contents_of(run.pieces[..run.board.parts_taken]))
+}
+
+fn take_values<S: Splittable of Int>(edit run: Collection<S, Int>) -> List<Int> {
+  spec before = old run
+
+  claim identical(run.pieces, before.pieces) and run.board.run == before.board.run
+  claim run.values_taken == before.values_taken + result.size
+  claim if has_right_lists(before) {
+    has_right_lists(run) and taken_values(before) + result == taken_values(run)
+  }
+
+  values = run.take_ready()
+  proof if has_right_lists(before) {
+    piece_values_join(
+      run.pieces,
+      before.board.parts_taken,
+      before.lists_until(run.board.parts_taken),
+    )
+  }
+
+  values
 }
 
 fn finish_collection<S: Splittable of Int>(run: Collection<S, Int>) -> List<Int> {
   claim succeeds == run.board.is_complete()
   claim if succeeds and has_right_lists(run) {
-    result == sequential_values(contents_of(run.pieces))
+    taken_values(run) + result == sequential_values(contents_of(run.pieces))
   }
 
   proof if run.finish_in_parts() returns parts and has_right_lists(run) {
-    piece_values_join(run.pieces, parts)
+    piece_values_join(run.pieces, run.board.parts_taken, parts)
   }
 
   run.finish()
