@@ -19,6 +19,7 @@ pub CollectJob<S: Bytes<For>> is Bytes
 // Don't use one name for two runs whose results could get mixed up.
 pub fn Collection.new(name: Str, take source: S, policy: Policy) -> Collection<S, A> {
   claim identical(result.pieces, split(old source, policy))
+  claim identical(result.board.plan, Plan.collection(result.pieces.size))
   claim result.board.run == run_id(name, old source, policy)
   claim every step in 0..result.board.plan.steps.size { not result.board.has_result(step) }
 

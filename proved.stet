@@ -8,12 +8,13 @@
 // halve their work at each level, and taking or finishing adds up the sizes of the answer's parts.
 // A histogram's law leaves panics out, since its own functions add with a guard.
 
-part proofs/steps, proofs/rounds, proofs/workers
+part proofs/steps, proofs/rounds, proofs/workers, proofs/resuming
 
-import ./engine/plan { Step }
+import ./engine/board { Board, saved_alike }
+import ./engine/plan { Plan, Step }
 import ./splitjobs { Items, JobResult, Policy, Range, Splittable, Total, contents_of, split }
 import ./splitjobs { CollectJob, Collection, ReduceJob, ReduceWork, Reduction }
-import ./splitjobs { Scan, ScanJob, ScanValue, ScanWork, max_values_taken }
+import ./splitjobs { Scan, ScanJob, ScanValue, ScanWork, max_values_taken, run_id }
 
 // The user's functions. A proof knows nothing of a pure operation, except that it gives the same
 // result for the same arguments, so the laws hold whatever these do.
@@ -41,6 +42,7 @@ pub type Move<V> =
   | ask_again            // Calls `jobs()`, as a caller does in each round, or when jobs were lost.
   | stray(JobResult<V>)  // Offers any result at all, unless it has the id of a job that's due.
   | take_ready           // Takes the values that are ready, unless the run is a reduction.
+  | resume               // Replaces the coordinator with one that's resumed from its checkpoint.
 
 pub type ReduceMove = Move<Total<Int>>
 pub type FoldMove = Move<Total<Tally>>
@@ -191,6 +193,10 @@ fn reduce_by<W: Worker>(
       :stray(done) if run.jobs().any(job => job.id == done.id) => continue
       :stray(done) => run.accept(done) catch _ { continue }
       :take_ready => continue
+      :resume => {
+        run = resumed_reduction(run, "run", source, policy)
+        continue
+      }
     }
 
     prove has_right_totals(worker, run)
@@ -245,6 +251,10 @@ fn scan<S: Splittable of Int>(
         taken.append(take_totals(before, edit run))
         continue
       }
+      :resume => {
+        run = resumed_scan(run, "run", source, policy)
+        continue
+      }
     }
 
     prove if is_associative() { has_right_values(before, run) }
@@ -286,6 +296,7 @@ fn collect<S: Splittable of Int>(source: S, policy: Policy, moves: [CollectMove]
       :stray(done) if run.jobs().any(job => job.id == done.id) => continue
       :stray(done) => run.accept(done) catch _ {}
       :take_ready => taken.append(take_values(edit run))
+      :resume => run = resumed_collection(run, "run", source, policy)
     }
   }
 

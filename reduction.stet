@@ -20,6 +20,7 @@ pub type ReduceWork<S, A> = total(piece: S) | combine(left: Total<A>, right: Tot
 // whose results could get mixed up.
 pub fn Reduction.new(name: Str, take source: S, policy: Policy) -> Reduction<S, A> {
   claim identical(result.pieces, split(old source, policy))
+  claim identical(result.board.plan, Plan.reduction(result.pieces.size))
   claim result.board.run == run_id(name, old source, policy)
   claim every step in 0..result.board.plan.steps.size { not result.board.has_result(step) }
 

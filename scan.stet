@@ -72,6 +72,10 @@ pub type ScanValue<A> = total(Total<A>) | running(List<A>)
 fn ScanValue.suits(self, step: Step) -> Bool { (self is :running(_)) == (step.work is :list(_, _)) }
 
 fn has_right_kinds<A: Owned>(board: Board<ScanValue<A>>) -> Bool {
+  claim result == every number, step in board.plan.steps {
+    if board.held(number) is some(value) { value.suits(step) }
+  }
+
   every number, step in board.plan.steps {
     board.mark(number) is not :held or board.input(number).suits(step)
   }
@@ -81,6 +85,7 @@ fn has_right_kinds<A: Owned>(board: Board<ScanValue<A>>) -> Bool {
 // into the offsets 0, 5, 8. Don't use one name for two runs whose results could get mixed up.
 pub fn Scan.new(name: Str, take source: S, policy: Policy, take start: A? = none) -> Scan<S, A> {
   claim identical(result.pieces, split(old source, policy))
+  claim identical(result.board.plan, Plan.scan(result.pieces.size))
   claim result.board.run == run_id(name, old source, policy)
   claim every step in 0..result.board.plan.steps.size { not result.board.has_result(step) }
   claim identical(result.start, if old start is some(value) { :ready(value) } else { :absent })

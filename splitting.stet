@@ -30,7 +30,7 @@ fn Policy.pieces_wanted(self, source_size: Count) -> Positive {
 }
 
 // Two runs over one source only get the same id if `split` gives them the same pieces.
-fn run_id<S: Splittable>(name: Str, source: S, policy: Policy) -> RunId {
+internal fn run_id<S: Splittable>(name: Str, source: S, policy: Policy) -> RunId {
   source_size = source.size()
   RunId { name, source_size, pieces_wanted: policy.pieces_wanted(source_size) }
 }

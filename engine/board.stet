@@ -65,12 +65,24 @@ pub type Board<V: Owned> {
   pub readonly parts_taken: Size,
 }
   claim @slots.size == @plan.steps.size and are_users(@plan, @users)
+  claim identical(@users, users_of(@plan))
   claim @open_count == @slots.count(slot => slot is :open)
   // A result is never dropped while a job or the answer needs it.
   claim every step, slot in @slots {
     if slot is :spent {
       step < @slots.size - @plan.answer_count
         and every user in @users[step] { @slots[user] is not :open }
+    }
+  }
+  // It's dropped as soon as the last step that needs it is done.
+  claim every step, slot in @slots {
+    (slot is :spent)
+      == (not @users[step].is_empty() and every user in @users[step] { @slots[user] is not :open })
+  }
+  // No step is done before its inputs.
+  claim every step, slot in @slots {
+    if slot is :open {
+      every user in @users[step] { @slots[user] is :open }
     }
   }
   // The answer's parts are taken in order, and no other result is ever taken.
@@ -98,6 +110,10 @@ pub fn Board.restore(
   take results: List<V>,
 ) -> Board<V>? {
   claim if result is some(board) { board.run == old run and identical(board.plan, old plan) }
+  claim if result is some(board) { board.is_saved_as(marks, old results) }
+  claim (result is not none)
+    == (are_possible(old plan, users_of(old plan), marks)
+      and old results.size == marks.count(mark => mark is :held))
   claim never panics
 
   if marks.size != plan.steps.size or results.size != marks.count(mark => mark is :held) {
@@ -105,21 +121,47 @@ pub fn Board.restore(
   }
 
   users = users_of(plan)
-  if not every step in 0..marks.size { is_possible(plan, users, marks, step) } { return none }
+  for step in 0..marks.size {
+    if not is_possible(plan, users, marks, step) { return none }
+  }
 
-  parts_taken =
-    marks[plan.first_answer()..].find_where(mark => mark is not :taken) else plan.answer_count
+  parts_taken = count_taken(marks, plan.first_answer())
   slots = filled_slots(marks, results)
+  prove slots.size == marks.size and every step, slot in slots { slot.mark() == marks[step] }
   Board { run, plan, users, open_count: slots.count(slot => slot is :open), slots, parts_taken }
+}
+
+fn count_taken(marks: [Mark], first: Size) -> Size {
+  proved require first <= marks.size and every step, mark in marks {
+    if mark is :taken {
+      step == first or (step > first and marks[step - 1] is :taken)
+    }
+  }
+
+  claim first + result <= marks.size
+  claim every step, mark in marks { (mark is :taken) == (first <= step < first + result) }
+
+  var count = 0
+  for step in first..marks.size {
+    invariant first + count <= step
+    invariant every done in first..step { (marks[done] is :taken) == (done < first + count) }
+
+    if marks[step] is :taken { count += 1 }
+  }
+
+  count
 }
 
 // Whether a run could have left a step with its mark, beside the marks that the others have.
 fn is_possible(plan: Plan, users: [List<Size>], marks: [Mark], step: Size) -> Bool {
   proved require are_users(plan, users) and step < marks.size and marks.size == plan.steps.size
+  claim result == could_leave(plan, users, marks, step)
 
   first = plan.first_answer()
   was_released = plan.steps[step].inputs().all(input => marks[input] is not :open)
-  is_needed = step >= first or users[step].any(user => marks[user] is :open)
+
+  // A result that no step uses is a part of the answer.
+  is_needed = users[step].is_empty() or users[step].any(user => marks[user] is :open)
   match marks[step] {
     :open => true
     :held => was_released and is_needed
@@ -130,12 +172,17 @@ fn is_possible(plan: Plan, users: [List<Size>], marks: [Mark], step: Size) -> Bo
 
 fn filled_slots<V: Owned>(marks: [Mark], take results: List<V>) -> List<Slot<V>> {
   proved require results.size == marks.count(mark => mark is :held)
-  claim result.size == marks.size and every step, slot in result { slot.mark() == marks[step] }
+  claim are_saved_as(result, marks, old results)
 
   var slots = List<Slot<V>>()
   results.reverse()
   for step, mark in marks {
     invariant results.size == marks[step..].count(later => later is :held)
+    invariant every at, value in results {
+      identical(value, (old results)[old results.size - 1 - at])
+    }
+
+    invariant are_saved_as(slots, marks[..step], (old results)[..old results.size - results.size])
 
     slots.push(match mark {
       :open => :open
@@ -180,12 +227,22 @@ pub fn Board.progress(self) -> Progress {
 }
 
 pub fn Board.mark(self, step: Size) -> Mark { @slots[step].mark() }
-pub fn Board.marks(self) -> List<Mark> { @slots.map(slot => slot.mark()) }
+
+pub fn Board.marks(self) -> List<Mark> {
+  claim result.size == @slots.size and every step, slot in @slots { result[step] == slot.mark() }
+  claim are_possible(@plan, @users, result)
+
+  @slots.map(slot => slot.mark())
+}
 
 // Returns the result of each step whose mark is `held`, in order.
 pub fn Board.held_results<V: Owned + Copy>(self) -> List<V> {
+  claim @is_saved_as(@marks(), result)
+
   var results = List<V>()
-  for slot in @slots {
+  for step, slot in @slots {
+    invariant are_saved_as(@slots[..step], @marks()[..step], results)
+
     if slot is :held(value) { results.push(value) }
   }
 
@@ -255,15 +312,26 @@ pub fn Board.record(edit self, step: Size, take value: V) -> List<Size> {
 
   @slots[step] = :held(value)
   @open_count -= 1
-  for input in @plan.steps[step].inputs() {
+  inputs = @plan.steps[step].inputs()
+  for at, input in inputs {
     // Spending a result doesn't change which steps are done.
     invariant @slots.size == old @slots.size and every other, slot in @slots {
       (slot is :open) == (other != step and (old @slots)[other] is :open)
     }
 
+    // Each input so far has been spent if this was the last step to need it.
+    invariant every other, slot in @slots {
+      (slot is :spent)
+        == ((old @slots)[other] is :spent
+          or (inputs[..at].has(other)
+            and every user in @users[other] { user == step or (old @slots)[user] is not :open }))
+    }
+
     prove every user in @users[input] { user < @slots.size }
-    if @users[input].all(user => @is_done(user)) { @slots[input] = :spent }
+    if @users[input].all(user => @slots[user] is not :open) { @slots[input] = :spent }
   }
+
+  prove every other in 0..@slots.size { inputs.has(other) == @users[other].has(step) }
 
   // Only a step that needs this result can have been released by it.
   prove every next: Size {
@@ -278,12 +346,19 @@ pub fn Board.record(edit self, step: Size, take value: V) -> List<Size> {
     @users[step].has(next) == (next < @slots.size and @plan.steps[next].needs(step))
   }
 
-  released = @users[step].filter(user => @is_ready(user))
-  prove every next: Size {
-    released.has(next) == (@users[step].has(next) and @awaits(next))
+  @ready_users(step)
+}
+
+fn Board.ready_users(self, step: Size) -> List<Size> {
+  proved require step < @slots.size
+  claim is_rising(result)
+  claim every next: Size {
+    result.has(next) == (@users[step].has(next) and @awaits(next))
   }
 
-  released
+  claim never panics
+
+  @users[step].filter(user => @is_ready(user))
 }
 
 // Removes and returns the next parts of the answer, up to the first one that has no result yet.
@@ -374,6 +449,58 @@ pub spec fn Board.follows_taking(self, before: Board<V>) -> Bool {
         identical(@slots[step], before.slots[step])
       }
     }
+}
+
+spec fn are_possible(plan: Plan, users: [List<Size>], marks: [Mark]) -> Bool {
+  marks.size == plan.steps.size
+    and users.size == marks.size
+    and every step in 0..marks.size { could_leave(plan, users, marks, step) }
+}
+
+spec fn could_leave(plan: Plan, users: [List<Size>], marks: [Mark], step: Int) -> Bool {
+  require 0 <= step < marks.size and marks.size == plan.steps.size and users.size == marks.size
+
+  if marks[step] is :open { return true }
+  first = plan.first_answer()
+  is_used_up = not users[step].is_empty() and every user in users[step] { marks.get(user) != :open }
+  (every input, mark in marks {
+    if plan.steps[step].needs(input) { mark is not :open }
+  })
+    and (if marks[step] is :taken {
+      step >= first and (step == first or marks[step - 1] is :taken)
+    } else {
+      (marks[step] is :spent) == is_used_up
+    })
+}
+
+pub spec fn Board.is_saved_as(self, marks: [Mark], results: [V]) -> Bool {
+  are_saved_as(@slots, marks, results)
+}
+
+// Each slot has its mark, and the results are those that are held, in order.
+spec fn are_saved_as<V: Owned>(slots: [Slot<V>], marks: [Mark], results: [V]) -> Bool {
+  opaque
+
+  slots.size == marks.size
+    and results.size == marks.count(mark => mark is :held)
+    and (every step, slot in slots { slot.mark() == marks[step] })
+    and every step, slot in slots {
+      if slot is :held(value) {
+        identical(results.get(marks[..step].count(mark => mark is :held)), some(value))
+      }
+    }
+}
+
+// Marks and results leave nothing out, so two boards of one run that are saved alike are identical.
+pub proof fn saved_alike<V: Owned>(a: Board<V>, b: Board<V>, marks: [Mark], results: [V]) {
+  require a.run == b.run and identical(a.plan, b.plan)
+  require a.is_saved_as(marks, results) and b.is_saved_as(marks, results)
+  claim identical(a, b)
+
+  prove every step in 0..marks.size { identical(a.slots[step], b.slots[step]) }
+  prove identical(a.slots, b.slots)
+  prove if a.parts_taken < b.parts_taken { b.slots[a.next_part()] is :taken }
+  prove if b.parts_taken < a.parts_taken { a.slots[b.next_part()] is :taken }
 }
 
 pub spec fn is_rising(steps: [Size]) -> Bool {

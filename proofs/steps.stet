@@ -316,6 +316,7 @@ spec fn taken_values<S: Splittable of Int>(run: Collection<S, Int>) -> [Int] {
 fn take_values<S: Splittable of Int>(edit run: Collection<S, Int>) -> List<Int> {
   spec before = old run
 
+  proved require run.values_taken <= max_values_taken
   claim identical(run.pieces, before.pieces) and run.board.run == before.board.run
   claim run.values_taken == before.values_taken + result.size
   claim if has_right_lists(before) {
