@@ -8,13 +8,14 @@
 // halve their work at each level, and taking or finishing adds up the sizes of the answer's parts.
 // A histogram's law leaves panics out, since its own functions add with a guard.
 
-part proofs/steps, proofs/rounds, proofs/workers, proofs/resuming
+part proofs/steps, proofs/rounds, proofs/workers, proofs/resuming, proofs/any_checkpoint
 
 import ./engine/board { Board, saved_alike }
 import ./engine/plan { Plan, Step }
 import ./splitjobs { Items, JobResult, Policy, Range, Splittable, Total, contents_of, split }
+import ./splitjobs { BadCheckpoint, Checkpoint, max_values_taken, run_id }
 import ./splitjobs { CollectJob, Collection, ReduceJob, ReduceWork, Reduction }
-import ./splitjobs { Scan, ScanJob, ScanValue, ScanWork, max_values_taken, run_id }
+import ./splitjobs { Scan, ScanJob, ScanValue, ScanWork }
 
 // The user's functions. A proof knows nothing of a pure operation, except that it gives the same
 // result for the same arguments, so the laws hold whatever these do.

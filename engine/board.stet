@@ -65,7 +65,6 @@ pub type Board<V: Owned> {
   pub readonly parts_taken: Size,
 }
   claim @slots.size == @plan.steps.size and are_users(@plan, @users)
-  claim identical(@users, users_of(@plan))
   claim @open_count == @slots.count(slot => slot is :open)
   // A result is never dropped while a job or the answer needs it.
   claim every step, slot in @slots {
@@ -112,8 +111,7 @@ pub fn Board.restore(
   claim if result is some(board) { board.run == old run and identical(board.plan, old plan) }
   claim if result is some(board) { board.is_saved_as(marks, old results) }
   claim (result is not none)
-    == (are_possible(old plan, users_of(old plan), marks)
-      and old results.size == marks.count(mark => mark is :held))
+    == (are_possible(old plan, marks) and old results.size == marks.count(mark => mark is :held))
   claim never panics
 
   if marks.size != plan.steps.size or results.size != marks.count(mark => mark is :held) {
@@ -155,7 +153,7 @@ fn count_taken(marks: [Mark], first: Size) -> Size {
 // Whether a run could have left a step with its mark, beside the marks that the others have.
 fn is_possible(plan: Plan, users: [List<Size>], marks: [Mark], step: Size) -> Bool {
   proved require are_users(plan, users) and step < marks.size and marks.size == plan.steps.size
-  claim result == could_leave(plan, users, marks, step)
+  claim result == could_leave(plan, marks, step)
 
   first = plan.first_answer()
   was_released = plan.steps[step].inputs().all(input => marks[input] is not :open)
@@ -230,7 +228,7 @@ pub fn Board.mark(self, step: Size) -> Mark { @slots[step].mark() }
 
 pub fn Board.marks(self) -> List<Mark> {
   claim result.size == @slots.size and every step, slot in @slots { result[step] == slot.mark() }
-  claim are_possible(@plan, @users, result)
+  claim are_possible(@plan, result)
 
   @slots.map(slot => slot.mark())
 }
@@ -451,26 +449,26 @@ pub spec fn Board.follows_taking(self, before: Board<V>) -> Bool {
     }
 }
 
-spec fn are_possible(plan: Plan, users: [List<Size>], marks: [Mark]) -> Bool {
-  marks.size == plan.steps.size
-    and users.size == marks.size
-    and every step in 0..marks.size { could_leave(plan, users, marks, step) }
+spec fn are_possible(plan: Plan, marks: [Mark]) -> Bool {
+  marks.size == plan.steps.size and every step in 0..marks.size { could_leave(plan, marks, step) }
 }
 
-spec fn could_leave(plan: Plan, users: [List<Size>], marks: [Mark], step: Int) -> Bool {
-  require 0 <= step < marks.size and marks.size == plan.steps.size and users.size == marks.size
+// A step is only done after its inputs. Its result is taken in its turn, if it's a part of the
+// answer, and is spent just when the steps that need it are all done.
+spec fn could_leave(plan: Plan, marks: [Mark], step: Int) -> Bool {
+  require 0 <= step < marks.size and marks.size == plan.steps.size
 
   if marks[step] is :open { return true }
   first = plan.first_answer()
-  is_used_up = not users[step].is_empty() and every user in users[step] { marks.get(user) != :open }
-  (every input, mark in marks {
-    if plan.steps[step].needs(input) { mark is not :open }
-  })
-    and (if marks[step] is :taken {
+  is_used = any user in 0..marks.size { plan.steps[user].needs(step) }
+  is_awaited = any user in 0..marks.size { plan.steps[user].needs(step) and marks[user] is :open }
+  is_early = any input in 0..marks.size { plan.steps[step].needs(input) and marks[input] is :open }
+  not is_early
+    and if marks[step] is :taken {
       step >= first and (step == first or marks[step - 1] is :taken)
     } else {
-      (marks[step] is :spent) == is_used_up
-    })
+      (marks[step] is :spent) == (is_used and not is_awaited)
+    }
 }
 
 pub spec fn Board.is_saved_as(self, marks: [Mark], results: [V]) -> Bool {
@@ -497,10 +495,27 @@ pub proof fn saved_alike<V: Owned>(a: Board<V>, b: Board<V>, marks: [Mark], resu
   require a.is_saved_as(marks, results) and b.is_saved_as(marks, results)
   claim identical(a, b)
 
+  prove every step in 0..a.users.size { a.users[step] == b.users[step] } by {
+    rising_alike(a.users[step], b.users[step])
+  }
+
   prove every step in 0..marks.size { identical(a.slots[step], b.slots[step]) }
   prove identical(a.slots, b.slots)
   prove if a.parts_taken < b.parts_taken { b.slots[a.next_part()] is :taken }
   prove if b.parts_taken < a.parts_taken { a.slots[b.next_part()] is :taken }
+}
+
+proof fn rising_alike(a: [Size], b: [Size]) {
+  require is_rising(a) and is_rising(b) and every step: Size { a.has(step) == b.has(step) }
+  claim a == b
+
+  prove if a.size > 0 { b.has(a[a.size - 1]) }
+  prove if b.size > 0 { a.has(b[b.size - 1]) }
+
+  if a.size > 0 and b.size > 0 {
+    prove a[a.size - 1] == b[b.size - 1]
+    rising_alike(a[..a.size - 1], b[..b.size - 1])
+  }
 }
 
 pub spec fn is_rising(steps: [Size]) -> Bool {
