@@ -229,12 +229,6 @@ fn scan<S: Splittable of Int>(
   var run = Scan<S, Int>.new("run", source, policy, start)
   var released = run.jobs(), taken = List<Int>()
   spec first = run
-  prove every job in released {
-    if is_associative() { is_right_scan_job(before, first, job) }
-  } by {
-    due_scan_job_is_right(before, run, job)
-  }
-
   for move in moves {
     invariant run.values_taken == taken.size
     invariant if is_associative() { taken == taken_totals(before, run) }

@@ -125,10 +125,10 @@ pub fn Board.restore(
 
   parts_taken = count_taken(marks, plan.first_answer())
   slots = filled_slots(marks, results)
-  prove slots.size == marks.size and every step, slot in slots { slot.mark() == marks[step] }
   Board { run, plan, users, open_count: slots.count(slot => slot is :open), slots, parts_taken }
 }
 
+// Counts the parts of the answer that have been taken, which begin at step `first`.
 fn count_taken(marks: [Mark], first: Size) -> Size {
   proved require first <= marks.size and every step, mark in marks {
     if mark is :taken {
@@ -141,9 +141,6 @@ fn count_taken(marks: [Mark], first: Size) -> Size {
 
   var count = 0
   for step in first..marks.size {
-    invariant first + count <= step
-    invariant every done in first..step { (marks[done] is :taken) == (done < first + count) }
-
     if marks[step] is :taken { count += 1 }
   }
 
@@ -168,6 +165,7 @@ fn is_possible(plan: Plan, users: [List<Size>], marks: [Mark], step: Size) -> Bo
   }
 }
 
+// Gives the next of the results to each mark that's `held`.
 fn filled_slots<V: Owned>(marks: [Mark], take results: List<V>) -> List<Slot<V>> {
   proved require results.size == marks.count(mark => mark is :held)
   claim are_saved_as(result, marks, old results)
@@ -175,6 +173,7 @@ fn filled_slots<V: Owned>(marks: [Mark], take results: List<V>) -> List<Slot<V>>
   var slots = List<Slot<V>>()
   results.reverse()
   for step, mark in marks {
+    // The results that are left belong to the marks that are left.
     invariant results.size == marks[step..].count(later => later is :held)
     invariant every at, value in results {
       identical(value, (old results)[old results.size - 1 - at])
@@ -499,8 +498,6 @@ pub proof fn saved_alike<V: Owned>(a: Board<V>, b: Board<V>, marks: [Mark], resu
     rising_alike(a.users[step], b.users[step])
   }
 
-  prove every step in 0..marks.size { identical(a.slots[step], b.slots[step]) }
-  prove identical(a.slots, b.slots)
   prove if a.parts_taken < b.parts_taken { b.slots[a.next_part()] is :taken }
   prove if b.parts_taken < a.parts_taken { a.slots[b.next_part()] is :taken }
 }
@@ -509,13 +506,7 @@ proof fn rising_alike(a: [Size], b: [Size]) {
   require is_rising(a) and is_rising(b) and every step: Size { a.has(step) == b.has(step) }
   claim a == b
 
-  prove if a.size > 0 { b.has(a[a.size - 1]) }
-  prove if b.size > 0 { a.has(b[b.size - 1]) }
-
-  if a.size > 0 and b.size > 0 {
-    prove a[a.size - 1] == b[b.size - 1]
-    rising_alike(a[..a.size - 1], b[..b.size - 1])
-  }
+  if a.size > 0 and b.size > 0 { rising_alike(a[..a.size - 1], b[..b.size - 1]) }
 }
 
 pub spec fn is_rising(steps: [Size]) -> Bool {

@@ -80,10 +80,7 @@ pub fn Plan.scan(piece_count: Size) -> Plan {
   var steps = List<Step>()
   totals = add_totals(edit steps, piece_count - 1)
   prefixes = add_prefixes(edit steps, totals)
-  spec first = steps
   for piece in 0..piece_count {
-    invariant steps.size == first.size + piece and first.is_prefix_of(steps) and are_sound(steps)
-
     before: Size? = if piece == 0 { none } else { prefixes[piece - 1] }
     steps.push(Step { work: :list(piece, before), start: piece, end: piece + 1 })
   }

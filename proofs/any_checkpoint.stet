@@ -17,6 +17,7 @@ fn collect_from<S: Splittable of Int>(
   var run = Collection.resume(setup.name, setup.source, setup.policy, saved) catch e { return e }
   var taken = run.take_ready()
   for offer in offers {
+    // The count began within its limit, so it can't overflow.
     invariant run.values_taken <= max_values_taken + taken.size
 
     :collection(value) = offer.value else continue
@@ -63,6 +64,7 @@ fn scan_from<S: Splittable of Int>(
   var run = Scan.resume(setup.name, setup.source, setup.policy, saved) catch e { return e }
   var taken = run.take_ready()
   for offer in offers {
+    // The count began within its limit, so it can't overflow.
     invariant run.values_taken <= max_values_taken + taken.size
 
     :scan(value) = offer.value else continue
