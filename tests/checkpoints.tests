@@ -221,5 +221,16 @@ test "any checkpoint of optional values goes through JSON and bytes" (saved: Che
   expect through_json(saved) == saved and through_bytes(saved) == saved
 }
 
+// Users keep checkpoints in files, so a later version has to go on reading this.
+test "a checkpoint's JSON keeps its layout" {
+  var run = Scan<Items<Int>, Int>.new("offsets", items([5, 3, 9, 2]), :pieces(2), start: 100)
+  for job in run.jobs() { _ = run.accept(job.run(n => n, add)) }
+  expect run.take_ready() == [100, 105, 108]
+  expect json.encode(run.checkpoint())
+    == `{"run":{"name":"offsets","source_size":4,"pieces_wanted":2},`
+      + `"marks":["held","taken","open"],`
+      + `"held":{"scan":["spent",[{"total":{"of":108}}]]},"values_taken":3}`
+}
+
 expect "{BadCheckpoint.other_run}" == "the checkpoint is another run's"
 expect "{BadCheckpoint.damaged}" == "the checkpoint is damaged"
