@@ -45,7 +45,55 @@ Make one with `new(name, source, policy)`. S is the source's type, and A is the 
 | `jobs()` | Returns the jobs that have been released and have no result yet. Call it to begin, or to make lost jobs again. It looks at the whole plan, so don't call it for each result. |
 | `accept(result)` | Returns the jobs that the result unblocks (a Collection has none). Or it fails with `:duplicate` or `:unknown`, and changes nothing. If you retry jobs, catch that. |
 | `is_finished()` | Says whether every job has a result. |
-| `finish()` | Returns the answer, or fails with `Unfinished`. A Collection and a Scan also have `finish_in_parts()`, which skips joining the pieces' lists. |
+| `progress()` | Returns `jobs_done`, which counts the jobs that have results, and `job_count`, which counts all of the run's jobs. |
+| `take_ready()` | For a Collection or a Scan: removes and returns the values that are ready. The field `values_taken` counts all that have been taken. |
+| `checkpoint()` | Returns a `Checkpoint<A>`, from which `resume(name, source, policy, checkpoint)` makes the coordinator again. |
+| `finish()` | Returns the answer, less what's been taken, or fails with `Unfinished`. A Collection and a Scan also have `finish_in_parts()`, which skips joining the pieces' lists. |
+
+## Long runs
+This writes offsets as they come, and carries on after a restart:
+
+```stet
+import bytes
+import io
+import local/splitjobs { BadCheckpoint, Checkpoint, Range, Scan, range }
+
+fn record_size(record: Int) -> Int? { 20 + record % 7 }
+
+fn resume_or_begin(records: Range) -> Scan<Range, Int> {
+  if not io.exists("saved") { return Scan.new("offsets", records, :pieces(1000), start: 0) }
+  saved = bytes.try_decode<Checkpoint<Int>>(io.read("saved")) else fail BadCheckpoint.damaged
+  Scan.resume("offsets", records, :pieces(1000), saved)
+}
+
+fn main() {
+  var run = resume_or_begin(range(0, 100_000_000))
+  output = io.open_to_write("offsets")
+  output.resize(run.values_taken * 8)  // What was written after the checkpoint is taken again.
+
+  while not run.is_finished() {
+    // The lowest numbers come first, so few offsets have to wait for an earlier piece.
+    jobs = run.jobs()
+    for job in jobs.first_items(16) { _ = run.accept(job.run(record_size, (a, b) => a + b)) }
+
+    at = run.values_taken * 8
+    var packed = List<u8>()
+    for offset in run.take_ready() { packed.put_be64(u64(offset)) }
+    output.write_at(at, packed)
+    output.sync()  // The offsets have to be on the disk before a checkpoint counts them.
+    io.save("saved", bytes.encode(run.checkpoint()))
+  }
+
+  io.remove("saved")
+}
+```
+
+demo/offsets.stet does that for a file's lines, on threads, and also checks that the output is still there before it resumes.
+
+- **Taking.** The ready values are those that haven't been taken, in source order, up to the first piece whose list hasn't been accepted. There may be none. A scan's start is ready from the beginning, and counts as a value. Taking changes no job, and the coordinator doesn't keep what's taken, except for a start that a job still needs.
+- **A checkpoint** can be written with `json` or `bytes` if A can. It has a mark for each job, and only the values that a job or the rest of the answer needs. It holds a scan's start, and never the source.
+- **Resuming** gives the coordinator as it was, so results that were on their way are accepted. It fails with `:other_run` if the name, the source's size or the number of pieces wanted differs. Otherwise it fails with `:damaged` if no run of that kind could have been in that state. The values in a checkpoint are trusted, as a worker's are.
+- **Cost.** You can call `take_ready()` and `progress()` after every result. But `checkpoint()` looks at the whole plan, as `jobs()` does, and copies the values that are held. So take first, and save only now and then.
 
 ## Functions
 - `select` is the whole chain of maps and filters: it returns an item's value, or none to drop the item. To add a stage, call it from `select`, with `try` if it can drop an item. No list is built between stages. To go on from a scan or a collection, make `items(answer)` the next run's source.
@@ -64,11 +112,16 @@ Jobs and results can be written with `json` or `bytes`, if S and A can. A job fr
 ## What's proved
 The proofs are checked for ranges and lists of Int. The values are Ints, or for a fold, lists or arrays of Ints. They assume that your functions return, and don't fail.
 
-Of whole runs (proved.stet), for every policy and every order of jobs, even if jobs are run again, `jobs()` is called at any point, or results arrive that aren't for a job that's due:
-- For any `select` and any associative `combine`, the answer of a collection, a reduction or a scan is that of one sequential pass.
+Of whole runs (proved.stet), for every policy and every order of jobs, even if jobs are run again, `jobs()` is called, values are taken or the run is saved and resumed at any point, or results arrive that aren't for a job that's due:
+- For any `select` and any associative `combine`, the answer of a collection, a reduction or a scan is that of one sequential pass. For a collection or a scan, that's all that was taken, followed by what `finish()` gives.
 - A fold's answer is never none. If its functions meet the two conditions above, it's what adding each item in turn to `empty` gives.
 - A histogram of 256 bins that's built by `fold` counts each item once, in its own bin, however the bins are chosen.
 - From any point, running what `jobs()` returns in rounds comes to an end. None of those results is refused, and `finish()` then answers. The proof runs a round's jobs one after another, and not on threads.
+
+Of checkpoints:
+- Resuming from a coordinator's checkpoint, with the same name, source and policy, gives an identical coordinator, so long as at most 2^62 values have been taken.
+- Any checkpoint at all is either refused without a panic, or gives a coordinator that can be offered any results, have its values taken after each, and then be finished in rounds, all without a panic.
+- It's refused as another run's exactly when its run's id differs.
 
 Of single calls:
 - `range` and `items` hold exactly the items that they're given, and splitting them doesn't lose, repeat or reorder one.
@@ -76,6 +129,7 @@ Of single calls:
 - A result from another coordinator is only accepted if the two have the same name and as many items. If they have the same source, it was also cut into the same pieces.
 - `accept` returns each job that has just had its last input, once, and no other.
 - Until a run is finished, `jobs()` isn't empty. `finish()` fails exactly when some job has no result.
+- `take_ready()` returns exactly the ready values, adds their number to `values_taken`, keeps no taken piece, and doesn't change which jobs are due or have results.
 - A scan has at most four jobs for each piece.
 
 Of panics:
@@ -88,7 +142,9 @@ Of panics:
 - Other types of value, sources of your own, and workers that race.
 - The sizes of pieces, and that a policy gets as many as it asks for.
 - A new coordinator with the same name, source and policy accepts an earlier one's results.
-- JSON and bytes, including results that are cut short.
+- JSON and bytes, including checkpoints, and results that are cut short.
+- A checkpoint is refused as damaged exactly when no run could have given it, and never resumes as another kind. Every combination of marks is tried for runs of up to three or four pieces.
+- The numbers that `progress()` returns, the memory and time of long runs, a checkpoint's size, and that demo/offsets.stet survives crashes and power cuts.
 - A result is freed once no job needs it, and `Unfinished` counts the jobs that are left.
 - A scan's cost: it calls `select` at most twice for each item, and `combine` at most twice for each item and once more for each piece.
 
