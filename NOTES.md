@@ -45,15 +45,9 @@
   source's size or the number of pieces wanted has changed, it refuses them all as unknown.
 - A reduction by `fold` answers `empty` for an empty source, and not none.
 - In a scan, an item that's filtered out has no running total.
-- Taking gives the values that haven't been taken, in source order, up to the first piece whose list
-  hasn't been accepted. A scan's start is ready from the beginning, and comes first, once.
-- Taking changes no job, and a repeated result for a taken piece is still a duplicate.
-- Finishing gives only what wasn't taken, with no part for a taken start or piece. A piece with no
-  values is taken like any other, and until then it has an empty part.
-- Taken values aren't kept, except that a scan's start stays until the first piece's jobs are done.
-- Progress counts the jobs that have results, and all of the run's jobs, released or not. The count
-  of taken values includes the start.
-- A checkpoint holds a mark for each job, and the values that a job or the rest of the answer still
-  needs. It never holds the source. One that holds a value that nothing needs is damaged.
-- Resuming checks first that the checkpoint is this run's, and then that a run could have been in
-  its state.
+- A repeated result for a taken piece is still a duplicate, and so is one that was accepted before
+  the checkpoint that a run was resumed from.
+- Finishing in parts gives no part for a taken start or piece. A piece with no values is taken like
+  any other, and until then it has an empty part.
+- A scan's start that's been taken is kept, and saved, until the first piece's jobs are done.
+- A checkpoint that holds a value that nothing needs is damaged.

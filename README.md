@@ -51,7 +51,7 @@ Make one with `new(name, source, policy)`. S is the source's type, and A is the 
 | `finish()` | Returns the answer, less what's been taken, or fails with `Unfinished`. A Collection and a Scan also have `finish_in_parts()`, which skips joining the pieces' lists. |
 
 ## Long runs
-This writes offsets as they come, and carries on after a restart:
+This writes offsets as they come, and carries on after a restart. If your package.stet has limits, `may edit` has to list its two files.
 
 ```stet
 import bytes
