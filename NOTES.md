@@ -1,12 +1,10 @@
 # Notes
 
 ## Open questions about the spec
-- **How does a checkpoint of another kind of run fail?** As damaged, since no run of this kind could
-  have been in that state. It's only another run's if the name, size or number of pieces differs.
-- **How many taken values can a checkpoint count?** The source's size is no limit, since it may be
-  an estimate, and workers are trusted. But a count near the largest Int would overflow at the next
-  take. So a count above 2^62 is damaged: at a billion values a second, it takes 146 years to reach.
-  Below that, once a piece has been taken, the count is trusted as the values are.
+- **Does a limit hold across a restart from an older checkpoint?** Results that were on their way
+  are still accepted, even if they're beyond the limit as it stood at that checkpoint. Refusing them
+  would change accepting. So rule 13 is about one coordinator from its beginning, with any saving
+  and resuming that loses nothing.
 
 ## Rules that must always hold
 1. I get the answer of one sequential pass, however the source was split and in whatever order the
@@ -14,7 +12,8 @@
 2. Splitting never loses, repeats or reorders an item.
 3. A duplicate or unknown result is refused, and changes nothing.
 4. A job is released once, as soon as the results that it needs are in, and never before.
-5. I'm never left waiting: until there's an answer, there's a job to run.
+5. I'm never left waiting: until there's an answer, there's a job to run. If a limit leaves out
+   every job, then a piece is ready to take, and once I've taken it, any limit gives me a job.
 6. I never get an answer that leaves out a job.
 7. A scan costs me at most two passes over the source, and a few combinations for each piece.
 8. If one of my functions fails, its job fails the same way. It never gives a result instead.
@@ -24,6 +23,9 @@
 11. Saving and resuming at any point, however often, changes nothing that I can observe afterward.
 12. Any checkpoint is either refused, or gives a coordinator that never panics and can be run to its
     end.
+13. If I run only jobs that I got with a limit of N, and take what's ready before each request, the
+    coordinator never holds more than N pieces' lists.
+14. Whatever limits I give, every job that I get is due, and the answer is the same.
 
 ## Other rules
 - Runs are told apart by their name, size of source and number of pieces wanted, and by nothing
@@ -51,3 +53,13 @@
   any other, and until then it has an empty part.
 - A scan's start that's been taken is kept, and saved, until the first piece's jobs are done.
 - A checkpoint that holds a value that nothing needs is damaged.
+- A checkpoint of another kind of run is damaged. It's only another run's if the name, the source's
+  size or the number of pieces wanted differs.
+- A checkpoint that counts more than 2^62 taken values is damaged. Up to that, once a piece has been
+  taken, the count is trusted as the values are.
+- With a limit of N, a job that lists a piece is left out unless that piece is among the first N
+  that haven't been taken. A piece counts until it's taken, and a scan's start isn't a piece. A
+  scan's first passes and combinations are never left out.
+- A limit belongs to one request. A job that it leaves out is still released, so its result is
+  accepted, and accepting still tells of it.
+- A limit below 1 is the caller's mistake, and panics, as a policy of no pieces does.
