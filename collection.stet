@@ -51,17 +51,25 @@ pub fn Collection.checkpoint<S: Splittable, A: Owned + Copy>(self) -> Checkpoint
   Checkpoint { run: @board.run, marks: @board.marks(), held, values_taken: @values_taken }
 }
 
-// Returns each job that has no result yet. All of them are released from the start.
-pub fn Collection.jobs(self) -> List<CollectJob<S>> {
-  claim are_in_order(result.map(job => job.id)) and result.all(job => @is_due(job))
+// Returns each job that has no result yet. All of them are released from the start. With a limit,
+// it only returns the jobs of the first `limit` pieces that haven't been taken.
+pub fn Collection.jobs(self, limit: Positive? = none) -> List<CollectJob<S>> {
+  claim are_in_order(result.map(job => job.id))
+  claim result.all(job => @is_due(job) and is_allowed(@board, limit, job.id.number))
   claim every step: Size {
-    if @board.awaits(step) { result.any(job => job.id.number == step) }
+    if @board.awaits(step) and is_allowed(@board, limit, step) {
+      result.any(job => job.id.number == step)
+    }
   }
 
-  claim result.is_empty() == @is_finished()
+  // A limit can only leave an unfinished run without a job while there's a piece to take.
+  claim if limit is none or not @board.has_result(@board.next_part()) {
+    result.is_empty() == @is_finished()
+  }
+
   claim never panics
 
-  @board.ready_steps().map(step => @job(step))
+  @board.ready_steps(limit).map(step => @job(step))
 }
 
 // Accepts a job's result, which never unblocks another job. A refusal changes nothing.

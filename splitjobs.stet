@@ -29,3 +29,11 @@ spec fn are_in_order(ids: [JobId]) -> Bool {
     every earlier in 0..later { ids[earlier].number < ids[later].number }
   }
 }
+
+// A limit only leaves out a job that lists a piece, and only if that piece isn't among the first
+// `limit` that haven't been taken.
+spec fn is_allowed<V: Owned>(board: Board<V>, limit: Int?, number: Int) -> Bool {
+  if limit is some(pieces) and board.plan.steps.get(number)?.work is some(:list(piece, _)) {
+    board.parts_taken <= piece < board.parts_taken + pieces
+  }
+}

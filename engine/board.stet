@@ -257,17 +257,38 @@ fn Board.is_ready(self, step: Size) -> Bool {
   not @is_done(step) and @plan.steps[step].inputs().all(input => @is_done(input))
 }
 
-pub fn Board.ready_steps(self) -> List<Size> {
-  claim is_rising(result) and every step: Size { result.has(step) == @awaits(step) }
+// With a limit, this leaves out each part of the answer after the first `limit` that haven't been
+// taken.
+pub fn Board.ready_steps(self, limit: Int? = none) -> List<Size> {
+  proved require if limit is some(parts) { parts >= 1 }
+  claim is_rising(result)
+  claim every step: Size {
+    result.has(step) == (@awaits(step) and @is_within(limit, step))
+  }
 
-  // Until the run is finished, there's something to do.
-  claim result.is_empty() == (@open_count == 0)
+  // Until the run is finished, there's something to do, or else a part to take first.
+  claim if limit is none or not @has_result(@next_part()) {
+    result.is_empty() == (@open_count == 0)
+  }
 
   proof if @slots.find_where(slot => slot is :open) is some(first) { prove @awaits(first) }
+  parts_left = @plan.answer_count - @parts_taken
+  end = @next_part() + min(limit else parts_left, parts_left)
+
+  // The parts that have been taken are skipped, so that they don't slow a long run's requests.
+  @ready_between(0, @plan.first_answer()) + @ready_between(@next_part(), end)
+}
+
+fn Board.ready_between(self, start: Size, end: Size) -> List<Size> {
+  proved require start <= end <= @slots.size
+  claim is_rising(result)
+  claim every step: Size { result.has(step) == (start <= step < end and @awaits(step)) }
+
   var ready = List<Size>()
-  for step in 0..@slots.size {
-    invariant is_rising(ready)
-      and every other: Size { ready.has(other) == (other < step and @awaits(other)) }
+  for step in start..end {
+    invariant is_rising(ready) and every other: Size {
+      ready.has(other) == (start <= other < step and @awaits(other))
+    }
 
     if @is_ready(step) { ready.push(step) }
   }
@@ -409,6 +430,11 @@ pub spec fn Board.awaits(self, step: Int) -> Bool {
   0 <= step < @slots.size and not @has_result(step) and every input in 0..@slots.size {
     if @plan.steps[step].needs(input) { @has_result(input) }
   }
+}
+
+// The step doesn't give a part of the answer that's beyond the first `limit` untaken ones.
+pub spec fn Board.is_within(self, limit: Int?, step: Int) -> Bool {
+  if limit is some(parts) { step < @next_part() + parts }
 }
 
 // The step's result, if it has one that isn't spent or taken.
