@@ -121,17 +121,25 @@ pub fn Scan.checkpoint(self) -> Checkpoint<A> {
 }
 
 // Returns each job that has been released and has no result yet. It changes nothing, so it also
-// makes the jobs again if a worker lost them.
-pub fn Scan.jobs(self) -> List<ScanJob<S, A>> {
-  claim are_in_order(result.map(job => job.id)) and result.all(job => @is_due(job))
+// makes the jobs again if a worker lost them. With a limit, it only returns the second passes of
+// the first `limit` pieces that haven't been taken, and still returns all other jobs.
+pub fn Scan.jobs(self, limit: Positive? = none) -> List<ScanJob<S, A>> {
+  claim are_in_order(result.map(job => job.id))
+  claim result.all(job => @is_due(job) and is_allowed(@board, limit, job.id.number))
   claim every step: Size {
-    if @board.awaits(step) { result.any(job => job.id.number == step) }
+    if @board.awaits(step) and is_allowed(@board, limit, step) {
+      result.any(job => job.id.number == step)
+    }
   }
 
-  claim result.is_empty() == @is_finished()
+  // A limit can only leave an unfinished run without a job while there's a piece to take.
+  claim if limit is none or not @board.has_result(@board.next_part()) {
+    result.is_empty() == @is_finished()
+  }
+
   claim never panics
 
-  @board.ready_steps().map(step => @job(step))
+  @board.ready_steps(limit).map(step => @job(step))
 }
 
 // Accepts a job's result, and returns the jobs that it unblocks. A refusal changes nothing.

@@ -2,11 +2,13 @@
 // counted from 1 here.
 import bytes
 import splitjobs {
-  Checkpoint, Collection, Items, Policy, Positive, Progress, Range, Splittable, items, range, split,
+  Checkpoint, Collection, Items, Policy, Positive, Progress, Range, Scan, ScanJob, Splittable,
+  items, range, split,
 }
-import ./helpers { Erratic, label_unless_third, pick }
+import ./helpers { Erratic, joined, label_unless_third, listed, pick }
 
 fn square(n: Int) -> Int? { n * n }
+fn add(a: Int, b: Int) -> Int { a + b }
 
 fn even(n: Int) -> Int? {
   if n % 2 == 0 { n } else { none }
@@ -91,6 +93,63 @@ test "at any point, a limit leaves out just the jobs of a collection's later pie
     for limit in limits_for(untaken.size) {
       allowed = untaken.first_items(min(limit, untaken.size))
       expect run.jobs(limit) == pending.filter(left => allowed.has(left.id.number))
+    }
+  }
+}
+
+// Names a job by its kind, and by the items or totals that it works on.
+fn described(job: ScanJob<Items<Int>, Int>) -> Text {
+  match job.work {
+    :total(_, piece) => "first {listed(piece)}"
+    :combine(left, right) => "combine {left} {right}"
+    :scan(_, piece) => "second {listed(piece)}"
+  }
+}
+
+test "a limit only leaves out a scan's second passes, and its start isn't a piece" {
+  var run = Scan<Items<Int>, Int>.new("sums", items([5, 3, 9, 2, 4, 1]), :pieces(3), start: 100)
+  first = run.jobs(limit: 1)
+  expect first.map(described) == ["first [5, 3]", "first [9, 2]", "second [5, 3]"]
+  expect run.take_ready() == [100] and run.jobs(limit: 1) == first
+
+  results = first.map(job => job.run(n => n, add))
+  expect run.accept(results[0]).map(described) == ["second [9, 2]"]
+  _ = run.accept(results[1])
+  expect run.jobs(limit: 1).map(described) == ["combine of(108) of(11)", "second [5, 3]"]
+  expect run.jobs(limit: 2).map(described)
+    == ["combine of(108) of(11)", "second [5, 3]", "second [9, 2]"]
+
+  _ = run.accept(results[2])
+  expect run.take_ready() == [105, 108]
+  expect run.jobs(limit: 1).map(described) == ["combine of(108) of(11)", "second [9, 2]"]
+}
+
+test "at any point, a limit leaves out just the second passes of a scan's later pieces" (
+  source: Erratic,
+  start: Text?,
+  policy: Policy,
+  order: List<u8>,
+  skips: List<Bool>,
+) {
+  var run = Scan<Erratic, Text>.new("run", source, policy, start)
+  var pending = run.jobs(), schedule = copy order, done = List<Int>()
+
+  // The second passes have the last numbers, in source order.
+  piece_count = split(source, policy).size
+  var untaken = List.filled_by(piece_count, at => run.progress().job_count - piece_count + at)
+  while pick(edit pending, edit schedule) is some(job) {
+    pending.append(run.accept(job.run(label_unless_third, joined)))
+    done.push(job.id.number)
+    if skips.get(job.id.number) != true {
+      _ = run.take_ready()
+      while untaken.first() is some(next) and done.has(next) { _ = untaken.remove(0) }
+    }
+
+    due = pending.sorted_by(left => left.id.number)
+    for limit in limits_for(untaken.size) {
+      allowed = untaken.first_items(min(limit, untaken.size))
+      expect run.jobs(limit)
+        == due.filter(left => left.work is not :scan(_, _) or allowed.has(left.id.number))
     }
   }
 }
