@@ -1,7 +1,7 @@
 // Several workers share one coordinator. They don't agree on who runs what, so they often run the
 // same job at once, and they lose some of their results.
 import sim
-import splitjobs { Items, JobResult, Scan, ScanJob, ScanValue, items }
+import splitjobs { Items, JobResult, Positive, Scan, ScanJob, ScanValue, items }
 import tasks
 import ./helpers { joined, label_unless_third }
 
@@ -51,5 +51,53 @@ test "workers that race, repeat and lose jobs still get the sequential answer" {
     simulate(only: [], () => tasks.each_index(3, _ => work()))
     expected: List<Text> = [">", ">1;", ">1;2;", ">1;2;4;", ">1;2;4;5;", ">1;2;4;5;7;"]
     expect Office.audit() == expected
+  }
+}
+
+// Here the workers only get jobs with a limit, and what's ready is taken before each request.
+shared port Counter = Clerk { take_and_ask, hand_in, outcome }
+
+type Clerk {
+  scan: Scan<Items<u8>, Text>,
+  limit: Positive,
+  taken: List<Text> = [],
+  most_held: Int = 0,
+}
+
+fn Clerk.take_and_ask(edit self) -> List<Job> {
+  @taken.append(@scan.take_ready())
+  @scan.jobs(@limit)
+}
+
+fn Clerk.hand_in(edit self, take done: JobResult<ScanValue<Text>>) {
+  _ = @scan.accept(done) catch reason {
+    expect reason == :duplicate
+    return
+  }
+
+  :scan(_, held) = @scan.checkpoint().held else panic("it's a scan's checkpoint")
+  @most_held = max(@most_held, held.count(value => value is :running(_)))
+}
+
+fn Clerk.outcome(self) -> (List<Text>, Int) { (@taken, @most_held) }
+
+fn work_within_the_limit() {
+  loop {
+    jobs = Counter.take_and_ask()
+    if jobs.is_empty() { return }
+    done = jobs[jobs.size - 1 - Sim.below(jobs.size)].run(label_unless_third, joined)
+    _ = tasks.sleep(Duration.from_ms(Sim.below(20)))
+    if Sim.below(4) != 1 { Counter.hand_in(done) }
+  }
+}
+
+test "workers that race within a limit never leave more lists than that waiting" {
+  limit = each(1, 2, 3)
+  scan = Scan<Items<u8>, Text>.new("race", items([1, 2, 3, 4, 5, 6, 7]), :pieces(6), start: ">")
+  with Counter = Clerk { scan, limit } {
+    simulate(only: [], () => tasks.each_index(3, _ => work_within_the_limit()))
+    (taken, most_held) = Counter.outcome()
+    expect taken == [">", ">1;", ">1;2;", ">1;2;4;", ">1;2;4;5;", ">1;2;4;5;7;"]
+    expect most_held <= limit
   }
 }
