@@ -43,6 +43,7 @@ Make one with `new(name, source, policy)`. S is the source's type, and A is the 
 | Call | What it does |
 |-|-|
 | `jobs()` | Returns the jobs that have been released and have no result yet. Call it to begin, or to make lost jobs again. It looks at the whole plan, so don't call it for each result. |
+| `jobs(limit: n)` | For a Collection or a Scan: the same, but a job that lists a piece is left out unless that piece is among the first n that haven't been taken. n has to be at least 1. |
 | `accept(result)` | Returns the jobs that the result unblocks (a Collection has none). Or it fails with `:duplicate` or `:unknown`, and changes nothing. If you retry jobs, catch that. |
 | `is_finished()` | Says whether every job has a result. |
 | `progress()` | Returns `jobs_done`, which counts the jobs that have results, and `job_count`, which counts all of the run's jobs. |
@@ -72,8 +73,8 @@ fn main() {
   output.resize(run.values_taken * 8)  // What was written after the checkpoint is taken again.
 
   while not run.is_finished() {
-    // The lowest numbers come first, so few offsets have to wait for an earlier piece.
-    jobs = run.jobs()
+    // At most 8 pieces' offsets are ever held, whatever order these jobs finish in.
+    jobs = run.jobs(limit: 8)
     for job in jobs.first_items(16) { _ = run.accept(job.run(record_size, (a, b) => a + b)) }
 
     at = run.values_taken * 8
@@ -91,9 +92,11 @@ fn main() {
 demo/offsets.stet does that for a file's lines, on threads, and also checks that the output is still there before it resumes.
 
 - **Taking.** The ready values are those that haven't been taken, in source order, up to the first piece whose list hasn't been accepted. There may be none. A scan's start is ready from the beginning, and counts as a value. Taking changes no job, and the coordinator doesn't keep what's taken, except for a start that a job still needs.
+- **A limit** keeps lists from piling up behind a slow worker. If you only run jobs that you got with a limit of n, the coordinator holds at most n pieces' lists. A piece counts until it's taken, even if it has no values, so take before you ask. Otherwise you may get no jobs from a run that isn't finished. A scan's start doesn't count, and its first passes and combinations are never left out.
+- **A limit is only for that request.** `accept` still takes the result of a job that was left out, and still returns every job that it unblocks. So to stay within a limit, ignore those, and ask again. You're given the jobs that are still running too, so skip the ids that you've handed out.
 - **A checkpoint** can be written with `json` or `bytes` if A can. It has a mark for each job, and only the values that a job or the rest of the answer needs. It holds a scan's start, and never the source.
 - **Resuming** gives the coordinator as it was, so results that were on their way are accepted. It fails with `:other_run` if the name, the source's size or the number of pieces wanted differs. Otherwise it fails with `:damaged` if no run of that kind could have been in that state. The values in a checkpoint are trusted, as a worker's are.
-- **Cost.** You can call `take_ready()` and `progress()` after every result. But `checkpoint()` looks at the whole plan, as `jobs()` does, and copies the values that are held. So take first, and save only now and then.
+- **Cost.** You can call `take_ready()` and `progress()` after every result. But `checkpoint()` looks at the whole plan, as `jobs()` does, and copies the values that are held. So take first, and save only now and then. With a limit, a collection's `jobs` looks at just that many pieces, but a scan's still looks at every first pass and combination.
 
 ## Functions
 - `select` is the whole chain of maps and filters: it returns an item's value, or none to drop the item. To add a stage, call it from `select`, with `try` if it can drop an item. No list is built between stages. To go on from a scan or a collection, make `items(answer)` the next run's source.

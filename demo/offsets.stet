@@ -9,6 +9,7 @@ import ./lines { Lines }
 
 const policy: Policy = :pieces(1000)
 const jobs_per_checkpoint = 16
+const max_pieces_held = 8
 const offset_size = 8
 
 type Problem = usage | output_cut_short
@@ -37,8 +38,9 @@ fn write_offsets(take records: Lines, output: Path, checkpoint: Path) {
   file.resize(run.values_taken * offset_size)
 
   while not run.is_finished() {
-    // The jobs with the lowest numbers come first, so few offsets wait behind a missing piece.
-    results = parallel.map(run.jobs().first_items(jobs_per_checkpoint), job => {
+    // The limit bounds the offsets that are in memory, whatever order the jobs finish in.
+    jobs = run.jobs(limit: max_pieces_held)
+    results = parallel.map(jobs.first_items(jobs_per_checkpoint), job => {
       job.run(line => some(line.size + 1), (a, b) => a + b)
     })
 

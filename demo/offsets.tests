@@ -23,7 +23,7 @@ test "it writes each offset, and leaves no checkpoint" {
 }
 
 test "after a power cut at any point, it carries on to the same offsets" {
-  Disk.power_loss_after = each(0..80)
+  Disk.power_loss_after = each(0..100)
   write_offsets(records(), "out", "saved") catch _ {}
   Disk.restart(each(0..4))
   write_offsets(records(), "out", "saved")
