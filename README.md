@@ -92,7 +92,7 @@ fn main() {
 demo/offsets.stet does that for a file's lines, on threads, and also checks that the output is still there before it resumes.
 
 - **Taking.** The ready values are those that haven't been taken, in source order, up to the first piece whose list hasn't been accepted. There may be none. A scan's start is ready from the beginning, and counts as a value. Taking changes no job, and the coordinator doesn't keep what's taken, except for a start that a job still needs.
-- **A limit** keeps lists from piling up behind a slow worker. If you only run jobs that you got with a limit of n, the coordinator holds at most n pieces' lists. A piece counts until it's taken, even if it has no values, so take before you ask. Otherwise you may get no jobs from a run that isn't finished. A scan's start doesn't count, and its first passes and combinations are never left out.
+- **A limit** keeps lists from piling up behind a slow worker. If you only run jobs that you got with a limit of n, then the coordinator holds at most n pieces' lists. A piece counts until it's taken, even if it has no values, so take before you ask. Otherwise you may get no jobs from a run that isn't finished. A scan's start doesn't count, and its first passes and combinations are never left out.
 - **A limit is only for that request.** `accept` still takes the result of a job that was left out, and still returns every job that it unblocks. So to stay within a limit, ignore those, and ask again. You're given the jobs that are still running too, so skip the ids that you've handed out.
 - **A checkpoint** can be written with `json` or `bytes` if A can. It has a mark for each job, and only the values that a job or the rest of the answer needs. It holds a scan's start, and never the source.
 - **Resuming** gives the coordinator as it was, so results that were on their way are accepted. It fails with `:other_run` if the name, the source's size or the number of pieces wanted differs. Otherwise it fails with `:damaged` if no run of that kind could have been in that state. The values in a checkpoint are trusted, as a worker's are.
@@ -115,11 +115,16 @@ Jobs and results can be written with `json` or `bytes`, if S and A can. A job fr
 ## What's proved
 The proofs are checked for ranges and lists of Int. The values are Ints, or for a fold, lists or arrays of Ints. They assume that your functions return, and don't fail.
 
-Of whole runs (proved.stet), for every policy and every order of jobs, even if jobs are run again, `jobs()` is called, values are taken or the run is saved and resumed at any point, or results arrive that aren't for a job that's due:
+Of whole runs (proved.stet), for every policy and every order of jobs, even if jobs are run again, `jobs` is called with any limits or none, values are taken or the run is saved and resumed at any point, or results arrive that aren't for a job that's due:
 - For any `select` and any associative `combine`, the answer of a collection, a reduction or a scan is that of one sequential pass. For a collection or a scan, that's all that was taken, followed by what `finish()` gives.
 - A fold's answer is never none. If its functions meet the two conditions above, it's what adding each item in turn to `empty` gives.
 - A histogram of 256 bins that's built by `fold` counts each item once, in its own bin, however the bins are chosen.
-- From any point, running what `jobs()` returns in rounds comes to an end. None of those results is refused, and `finish()` then answers. The proof runs a round's jobs one after another, and not on threads.
+- From any point, running what `jobs()` returns with no limit in rounds comes to an end. None of those results is refused, and `finish()` then answers. The proof runs a round's jobs one after another, and not on threads.
+
+Of limits:
+- `jobs(limit: n)` returns exactly the due jobs that the limit allows, in order.
+- If a new collection or scan is only given the results of jobs that came with a limit of n, it never holds more than n pieces' lists. That's so in any order, whenever values are taken, and if it's saved and resumed on the spot. It leaves out going back to an older checkpoint while later results are on their way.
+- Straight after `take_ready()`, any limit gives a job, unless the run is finished.
 
 Of checkpoints:
 - Resuming from a coordinator's checkpoint, with the same name, source and policy, gives an identical coordinator, so long as at most 2^62 values have been taken.
@@ -131,18 +136,18 @@ Of single calls:
 - A result is accepted exactly when it has the run's id, its job has been released and has no result yet, and in a scan it's of that job's kind. A refusal changes nothing.
 - A result from another coordinator is only accepted if the two have the same name and as many items. If they have the same source, it was also cut into the same pieces.
 - `accept` returns each job that has just had its last input, once, and no other.
-- Until a run is finished, `jobs()` isn't empty. `finish()` fails exactly when some job has no result.
+- Until a run is finished, `jobs()` with no limit isn't empty. `finish()` fails exactly when some job has no result.
 - `take_ready()` returns exactly the ready values, adds their number to `values_taken`, keeps no taken piece, and doesn't change which jobs are due or have results.
 - A scan has at most four jobs for each piece.
 
 Of panics:
 - `accept` and `jobs()` never panic, whatever id, kind or value a result has, and nor do `finish()` and `finish_in_parts()`.
 - Nor does making a coordinator over a range or a list, or running its jobs. So the guards and calls of `panic` that `stet add` counts stay in the code, but these calls never trip one.
-- That leaves out a panic in your own functions or source, and running out of room: memory, the stack (splitting and planning halve their work at each level of a recursion), or an Int to count the answer's values in. It's checked at run time that an Int can count a `range`'s items, and `range` panics if it can't.
+- That leaves out a panic in your own functions or source, and running out of room: memory, the stack (splitting and planning halve their work at each level of a recursion), or an Int to count the answer's values in. It's checked at run time that an Int can count a `range`'s items, and `range` panics if it can't. A limit below 1 is caught the same way.
 
 ## What's only tested
 - A job passes on the first failure of `select`, `add` or `combine`, and can then be run again.
-- Other types of value, sources of your own, and workers that race.
+- Other types of value, sources of your own, and workers that race, with a limit or without.
 - The sizes of pieces, and that a policy gets as many as it asks for.
 - A new coordinator with the same name, source and policy accepts an earlier one's results.
 - JSON and bytes, including checkpoints, and results that are cut short.

@@ -8,7 +8,12 @@
 // halve their work at each level, and taking or finishing adds up the sizes of the answer's parts.
 // A histogram's law leaves panics out, since its own functions add with a guard.
 
-part proofs/steps, proofs/rounds, proofs/workers, proofs/resuming, proofs/any_checkpoint
+part proofs/steps
+part proofs/rounds
+part proofs/workers
+part proofs/resuming
+part proofs/any_checkpoint
+part proofs/limits
 
 import ./engine/board { Board, saved_alike }
 import ./engine/plan { Plan, Step }
