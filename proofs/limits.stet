@@ -24,6 +24,8 @@ fn collect_within<S: Splittable of Int>(
 
     // Taking only moves the limit on, so a job that was within it stays so.
     invariant every job in given { job.id.number < run.board.next_part() + limit }
+
+    // Each result came from one of those jobs, so it's within the limit too.
     invariant has_no_result_beyond(run.board, limit)
 
     match move {
