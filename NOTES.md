@@ -57,9 +57,3 @@
   size or the number of pieces wanted differs.
 - A checkpoint that counts more than 2^62 taken values is damaged. Up to that, once a piece has been
   taken, the count is trusted as the values are.
-- With a limit of N, a job that lists a piece is left out unless that piece is among the first N
-  that haven't been taken. A piece counts until it's taken, and a scan's start isn't a piece. A
-  scan's first passes and combinations are never left out.
-- A limit belongs to one request. A job that it leaves out is still released, so its result is
-  accepted, and accepting still tells of it.
-- A limit below 1 is the caller's mistake, and panics, as a policy of no pieces does.
