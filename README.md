@@ -113,37 +113,46 @@ The policy `:pieces(n)` makes up to n pieces, and `:piece_size(n)` makes as few 
 Jobs and results can be written with `json` or `bytes`, if S and A can. A job from `items` is written with only its own items.
 
 ## What's proved
-The proofs are checked for ranges and lists of Int. The values are Ints, or for a fold, lists or arrays of Ints. They assume that your functions return, and don't fail.
+A job is *due* if it has been released and has no result yet. A run's *id* is its name, its source's size and the number of pieces wanted.
 
-Of whole runs (proved.stet), for every policy and every order of jobs, even if jobs are run again, `jobs` is called with any limits or none, values are taken or the run is saved and resumed at any point, or results arrive that aren't for a job that's due:
+The rules below share these gaps:
+- **Types.** They're proved for ranges and lists of Int, with values that are Ints. A fold's total is a list of Ints, or the histogram below.
+- **Your functions** are assumed to return, and never to fail or panic.
+- **Values are trusted.** A wrong value in a due job's result, or in a checkpoint, gives a wrong answer with no warning. So can a result or a checkpoint from another run with the same id.
+- **Restarts.** The rules for whole runs and limits cover saving and then resuming at once. They don't cover a crash that goes back to an older checkpoint while later results are on their way. After that, more lists than the limit can be held.
+
+Of whole runs (proved.stet):
 - For any `select` and any associative `combine`, the answer of a collection, a reduction or a scan is that of one sequential pass. For a collection or a scan, that's all that was taken, followed by what `finish()` gives.
-- A fold's answer is never none. If its functions meet the two conditions above, it's what adding each item in turn to `empty` gives.
+- A fold's answer is never none. If its functions meet the two conditions under Functions, it's what adding each item in turn to `empty` gives.
 - A histogram of 256 bins that's built by `fold` counts each item once, in its own bin, however the bins are chosen.
-- From any point, running what `jobs()` returns with no limit in rounds comes to an end. None of those results is refused, and `finish()` then answers. The proof runs a round's jobs one after another, and not on threads.
+- From any point, a run can be finished in *rounds*: run all that `jobs()` returns with no limit, and repeat. That comes to an end, no result is refused, and `finish()` then answers. The proof runs a round's jobs one after another, and not on threads.
+
+Those hold for every policy and every order of jobs. At any point, you may run a job again, ask for jobs with any limit, take values, save and resume, or offer a result for a job that isn't due.
 
 Of limits:
 - `jobs(limit: n)` returns exactly the due jobs that the limit allows, in order.
-- If a new collection or scan is only given the results of jobs that came with a limit of n, it never holds more than n pieces' lists. That's so in any order, whenever values are taken, and if it's saved and resumed on the spot. It leaves out going back to an older checkpoint while later results are on their way.
+- If a new collection or scan is only given the results of jobs that came with a limit of n, it never holds more than n pieces' lists. That counts lists, and not memory: a scan also holds its pieces' totals, whatever the limit.
 - Straight after `take_ready()`, any limit gives a job, unless the run is finished.
 
 Of checkpoints:
-- Resuming from a coordinator's checkpoint, with the same name, source and policy, gives an identical coordinator, so long as at most 2^62 values have been taken.
-- Any checkpoint at all is either refused without a panic, or gives a coordinator that can be offered any results, have its values taken after each, and then be finished in rounds, all without a panic.
-- It's refused as another run's exactly when its run's id differs.
+- Resuming from a coordinator's checkpoint, with the same name, source and policy, gives an identical coordinator, so long as at most 2^62 values have been taken. Writing it as JSON or bytes, and reading it back, is only tested.
+- No checkpoint causes a panic, however damaged it is. It's either refused, or gives a coordinator that can be offered any results, have its values taken after each, and be finished in rounds.
+- A checkpoint is refused as another run's exactly when its run's id differs.
 
 Of single calls:
 - `range` and `items` hold exactly the items that they're given, and splitting them doesn't lose, repeat or reorder one.
-- A result is accepted exactly when it has the run's id, its job has been released and has no result yet, and in a scan it's of that job's kind. A refusal changes nothing.
+- A result is accepted exactly when it has the run's id and its job is due. In a scan, it also has to be of that job's kind: a total or a list. A refusal changes nothing.
 - A result from another coordinator is only accepted if the two have the same name and as many items. If they have the same source, it was also cut into the same pieces.
-- `accept` returns each job that has just had its last input, once, and no other.
+- `accept` returns each job that has just become due, once, and no other.
 - Until a run is finished, `jobs()` with no limit isn't empty. `finish()` fails exactly when some job has no result.
 - `take_ready()` returns exactly the ready values, adds their number to `values_taken`, keeps no taken piece, and doesn't change which jobs are due or have results.
 - A scan has at most four jobs for each piece.
 
 Of panics:
-- `accept` and `jobs()` never panic, whatever id, kind or value a result has, and nor do `finish()` and `finish_in_parts()`.
-- Nor does making a coordinator over a range or a list, or running its jobs. So the guards and calls of `panic` that `stet add` counts stay in the code, but these calls never trip one.
-- That leaves out a panic in your own functions or source, and running out of room: memory, the stack (splitting and planning halve their work at each level of a recursion), or an Int to count the answer's values in. It's checked at run time that an Int can count a `range`'s items, and `range` panics if it can't. A limit below 1 is caught the same way.
+- `accept` never panics, whatever id, kind or value a result has. Nor do `jobs()`, `finish()` and `finish_in_parts()`.
+- Nor does making a coordinator over a range or a list, or running its jobs. So although `stet add` counts guards and calls of `panic` in the package, these calls never trip one.
+- That leaves out a panic in a source of your own, running out of memory or stack, and an answer with more values than an Int can count.
+- These mistakes are checked at run time, and do panic: a limit or a policy's number below 1, and a `range` with more items than an Int can count.
 
 ## What's only tested
 - A job passes on the first failure of `select`, `add` or `combine`, and can then be run again.
