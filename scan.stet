@@ -38,9 +38,7 @@ fn ScanStart.total<A: Owned + Copy>(self) -> Total<A> {
 
 // A start is taken before any piece is, and is then kept for just as long as a job needs it.
 fn ScanStart.suits<A: Owned>(self, board: Board<ScanValue<A>>) -> Bool {
-  proved require board.plan.answer_count >= 1
-
-  match self {
+  board.plan.answer_count >= 1 and match self {
     :absent => true
     :ready(_) => board.parts_taken == 0
     :taken(_) => needs_start(board)
