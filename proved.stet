@@ -15,7 +15,7 @@ part proofs/resuming
 part proofs/any_checkpoint
 part proofs/limits
 
-import ./engine/board { Board, saved_alike }
+import ./board { Board, saved_alike }
 import ./engine/plan { Plan, Step }
 import ./splitjobs { Items, JobResult, Policy, Range, Splittable, Total, contents_of, split }
 import ./splitjobs { BadCheckpoint, Checkpoint, Positive, max_values_taken, run_id }

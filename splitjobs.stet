@@ -7,7 +7,7 @@ part sources, splitting, totals, checkpoints, reduction, collection, scan
 
 import bytes { Bytes }
 import json { Json }
-import ./engine/board { Board }
+import ./board { Board }
 import ./engine/plan { Plan, Step }
 
 pub type RunId = board.RunId

@@ -52,6 +52,9 @@ END
   quietly stet check --fix
   echo "$1: $2"
   quietly stet release
+
+  # A proof for the caller's own types could fail or be slow, so there mustn't be one.
+  ! grep '^Proved' "$scratch/log" || fail "its release had claims to prove"
 }
 
 for kind in Collection Reduction Scan; do

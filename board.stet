@@ -1,7 +1,10 @@
 // Keeps track of a plan as its results come in: which steps can run, which results are refused, and
 // when a result is no longer needed. It never looks inside a result.
+//
+// A function with a `proved require` has to be `internal`, which is why this file sits beside its
+// callers. If it were `pub`, each user's release would have to prove the package again.
 
-import ./plan { Plan }
+import ./engine/plan { Plan }
 
 // Tells runs apart. A job's number only says which items it covers once it's known how the source
 // was cut, and that depends on its size and on how many pieces the policy asked for.
@@ -259,7 +262,7 @@ fn Board.is_ready(self, step: Size) -> Bool {
 
 // With a limit, this leaves out each part of the answer after the first `limit` that haven't been
 // taken.
-pub fn Board.ready_steps(self, limit: Int? = none) -> List<Size> {
+internal fn Board.ready_steps(self, limit: Int? = none) -> List<Size> {
   proved require if limit is some(parts) { parts >= 1 }
   claim is_rising(result)
   claim every step: Size {
@@ -297,7 +300,7 @@ fn Board.ready_between(self, start: Size, end: Size) -> List<Size> {
 }
 
 // Returns a result that's held, as each one that a ready step needs is.
-pub fn Board.input(self, step: Size) -> read V {
+internal fn Board.input(self, step: Size) -> read V {
   proved require @held(step) is not none
   claim @holds(step, result)
 
@@ -318,7 +321,7 @@ pub fn Board.awaited_step(self, id: JobId) -> Size fails Refusal {
 }
 
 // Stores a ready step's result, and returns the steps that it releases.
-pub fn Board.record(edit self, step: Size, take value: V) -> List<Size> {
+internal fn Board.record(edit self, step: Size, take value: V) -> List<Size> {
   proved require @awaits(step)
   claim @follows(old self, step, old value)
   claim is_rising(result)
