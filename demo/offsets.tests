@@ -1,5 +1,5 @@
 import sim
-import system { FakeDisk }
+import system { FakeDisk, FakeEnv, FakeLog }
 
 with Fs, Disk, FileInfo, FileControl = FakeDisk.new()
 
@@ -44,4 +44,69 @@ test "it doesn't resume if offsets that were counted are gone" {
   _ = run.take_ready()
   io.save("saved", bytes.encode(run.checkpoint()))
   expect write_offsets(records(), "out", "saved") fails Problem.output_cut_short
+}
+
+// Runs the whole command, and returns its exit code.
+fn command(records: Str, output: Str, checkpoint: Str) -> u8 {
+  env = FakeEnv { arguments: [records, output, checkpoint], trusts_arguments: true }
+  with Env = take env, Log = FakeLog.new() { main() }
+}
+
+fn offsets_of(text: [u8]) -> List<u8> {
+  var packed = List<u8>(), offset = 0
+  packed.put_be64(0)
+  for line in text.lines() {
+    offset += line.size + 1
+    packed.put_be64(u64(offset))
+  }
+
+  packed
+}
+
+// A position is taken modulo the file's size.
+type Change = set(at: u8, byte: u8) | swap(u8, u8) | cut_to(u8) | add(List<u8>) | fill(u8) | remove
+
+fn apply(change: Change, path: Path) {
+  var file = io.read(path) catch io.Error { reason: :missing, .. } { return }
+  if file.is_empty() { return }
+  match change {
+    :set(at, byte) => file[Int(at) % file.size] = byte
+    :swap(a, b) => file.swap(Int(a) % file.size, Int(b) % file.size)
+    :cut_to(size) => file.truncate(Int(size) % file.size)
+    :add(more) => file.extend(more)
+    :fill(byte) => file.fill(byte)
+    :remove => return io.remove(path)
+  }
+
+  io.save(path, file)
+}
+
+type StopPoint = Int where 0 <= it <= 70
+
+test "however its files change before a restart, it refuses or ends with the right offsets" (
+  stop: StopPoint,
+  to_records: Change?,
+  to_output: Change?,
+) {
+  original = List.filled_by(line_count, n => "x".repeat(n % 5) + "\n").join("").into_bytes()
+  io.save("in", original)
+  Disk.power_loss_after = Disk.changes_tried + stop
+  _ = command("in", "out", "saved")
+  Disk.restart(0)
+  Disk.power_loss_after = -1
+
+  written = copy Fs.files.get("out") else []
+  if to_records is some(change) { apply(change, "in") }
+  if to_output is some(change) { apply(change, "out") }
+
+  before = copy Fs.files
+  if command("in", "out", "saved") == 0 {
+    expect Fs.files["out"] == offsets_of(before["in"]) and Fs.files["in"] == before["in"]
+    expect not before.has("saved") or before["in"] == original
+  } else {
+    expect Fs.files == before
+
+    // It has to have a reason.
+    expect before.get("in") != original or before.get("out")?.starts_with(written) != true
+  }
 }
