@@ -59,6 +59,12 @@ import bytes
 import io
 import local/splitjobs { BadCheckpoint, Checkpoint, Range, Scan, range }
 
+type OutputCutShort {}
+
+OutputCutShort is Shown {
+  fn text(self) -> Text { "the output lacks offsets that the checkpoint counts" }
+}
+
 fn record_size(record: Int) -> Int? { 20 + record % 7 }
 
 fn resume_or_begin(records: Range) -> Scan<Range, Int> {
@@ -69,6 +75,7 @@ fn resume_or_begin(records: Range) -> Scan<Range, Int> {
 
 fn main() {
   var run = resume_or_begin(range(0, 100_000_000))
+  if (io.stat("offsets")?.size else 0) / 8 < run.values_taken { fail OutputCutShort {} }
   output = io.open_to_write("offsets")
   output.resize(run.values_taken * 8)  // What was written after the checkpoint is taken again.
 
@@ -89,7 +96,9 @@ fn main() {
 }
 ```
 
-demo/offsets.stet does that for a file's lines, on threads, and also checks that the output is still there before it resumes.
+**That only refuses an output that's missing or too short.** If the output was edited, or replaced by one that's long enough, it carries on and leaves wrong offsets.
+
+demo/offsets.stet does the same for a file's lines, on threads, and saves checksums with its checkpoint. It refuses to resume if the records' contents differ, or if the offsets that the checkpoint counts aren't the ones in the output. A refusal says why, exits with 1 and changes no file. To begin again, remove the checkpoint.
 
 - **Taking.** The ready values are those that haven't been taken, in source order, up to the first piece whose list hasn't been accepted. There may be none. A scan's start is ready from the beginning, and counts as a value. Taking changes no job, and the coordinator doesn't keep what's taken, except for a start that a job still needs.
 - **A limit** keeps lists from piling up behind a slow worker. If you only run jobs that you got with a limit of n, then the coordinator holds at most n pieces' lists. A piece counts until it's taken, even if it has no values, so take before you ask. Otherwise you may get no jobs from a run that isn't finished. A scan's start doesn't count, and its first passes and combinations are never left out.

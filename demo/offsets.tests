@@ -6,8 +6,8 @@ with Fs, Disk, FileInfo, FileControl = FakeDisk.new()
 // There are enough lines for the offsets to be written over several checkpoints.
 const line_count = 40
 
-fn records() -> Lines {
-  Lines(List.filled_by(line_count, n => "x".repeat(n) + "\n").join(""))
+fn records() -> Text {
+  List.filled_by(line_count, n => "x".repeat(n) + "\n").join("")
 }
 
 fn expected() -> List<u8> {
@@ -40,10 +40,17 @@ test "after crashes and a failing disk, it carries on to the same offsets" {
 }
 
 test "it doesn't resume if offsets that were counted are gone" {
-  var run = resume_or_begin(records(), "saved")
+  var (run, checksums) = resume_or_begin(records(), "saved")
   _ = run.take_ready()
+  io.save("saved", bytes.encode(Saved { checksums, run: run.checkpoint() }))
+  expect write_offsets(records(), "out", "saved") fails Problem.output_changed
+  expect not io.exists("out")
+}
+
+test "it doesn't resume from a checkpoint that has no checksums" {
+  (run, _) = resume_or_begin(records(), "saved")
   io.save("saved", bytes.encode(run.checkpoint()))
-  expect write_offsets(records(), "out", "saved") fails Problem.output_cut_short
+  expect write_offsets(records(), "out", "saved") fails BadCheckpoint.damaged
 }
 
 // Runs the whole command, and returns its exit code.
