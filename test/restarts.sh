@@ -55,6 +55,18 @@ head -c 100 /dev/zero | tr '\0' x >> out
 quietly ../offsets records out saved
 has_offsets 0 4 12000000
 
+# The records can't be the output, by any name. A copy of them can.
+printf 'ab\ncd\n' > records
+ln -s records symbolic
+ln records hard
+for output in records symbolic hard; do
+  refuses "would overwrite the records" ../offsets records $output saved
+done
+
+cp records out
+quietly ../offsets records out saved
+has_offsets 0 3 6
+
 # The README's long run refuses an output that's missing or too short. Each request after the first
 # passes and combinations adds 8 pieces of 100,000 offsets, and the start comes before them.
 cd "$scratch"
