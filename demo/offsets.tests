@@ -1,3 +1,4 @@
+import file_details
 import sim
 import system { FakeDisk, FakeEnv, FakeLog }
 
@@ -116,4 +117,21 @@ test "however its files change before a restart, it refuses or ends with the rig
     // It has to have a reason.
     expect before.get("in") != original or before.get("out")?.starts_with(written) != true
   }
+}
+
+test "whichever files it's given, and by whatever names, it never changes the records" {
+  io.save("in", "ab\ncd\n")
+  file_details.make_symlink("in", "symbolic")
+  file_details.make_hard_link("in", "hard")
+  file_details.make_symlink(".", "here")
+
+  names: List<Text> = ["in", "./in", "symbolic", "hard", "here/in"]
+  output = each(names + ["out"])
+  checkpoint = each(names + ["saved"])
+  before = copy Fs.files
+  code = command(each(names), output, checkpoint)
+
+  expect io.read_text("in") == "ab\ncd\n" and io.read_text("hard") == "ab\ncd\n"
+  expect (code == 0) == (output == "out" and checkpoint == "saved")
+  expect code == 0 or Fs.files == before
 }
