@@ -98,7 +98,7 @@ fn main() {
 
 **That only refuses an output that's missing or too short.** If the output was edited, or replaced by one that's long enough, it carries on and leaves wrong offsets.
 
-demo/offsets.stet does the same for a file's lines, on threads, and saves checksums with its checkpoint. It refuses to resume if the records' contents differ, or if the offsets that the checkpoint counts aren't the ones in the output. A refusal says why, exits with 1 and changes no file. To begin again, remove the checkpoint.
+demo/offsets.stet does the same for a file's lines, on threads, and saves checksums with its checkpoint. It refuses to resume if the records' contents differ, or if the offsets that the checkpoint counts aren't the ones in the output. It also refuses an output or a checkpoint that's the records' own file, or a link to it. A refusal says why, exits with 1 and changes no file. To give up a run and begin again, remove its checkpoint.
 
 - **Taking.** The ready values are those that haven't been taken, in source order, up to the first piece whose list hasn't been accepted. There may be none. A scan's start is ready from the beginning, and counts as a value. Taking changes no job, and the coordinator doesn't keep what's taken, except for a start that a job still needs.
 - **A limit** keeps lists from piling up behind a slow worker. If you only run jobs that you got with a limit of n, then the coordinator holds at most n pieces' lists. A piece counts until it's taken, even if it has no values, so take before you ask. Otherwise you may get no jobs from a run that isn't finished. A scan's start doesn't count, and its first passes and combinations are never left out.

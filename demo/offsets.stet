@@ -13,12 +13,13 @@ const jobs_per_checkpoint = 16
 const max_pieces_held = 8
 const offset_size = 8
 
-type Problem = usage | records_changed | output_changed
+type Problem = usage | overwrites_records | records_changed | output_changed
 
 Problem is Shown {
   fn text(self) -> Text {
     match self {
       :usage => "usage: offsets RECORDS OUTPUT CHECKPOINT"
+      :overwrites_records => "writing the output or the checkpoint would overwrite the records"
       :records_changed => "the records have changed since the checkpoint was saved"
       :output_changed => "the output lacks offsets that the checkpoint counts"
     }
@@ -87,5 +88,9 @@ fn write_offsets(take records: Text, output: Path, checkpoint: Path) {
 
 fn main() {
   [records, output, checkpoint] = Env.args() else fail Problem.usage
+  if [output, checkpoint].any(written => io.is_same_file("{records}", "{written}")) {
+    fail Problem.overwrites_records
+  }
+
   write_offsets(io.read_text("{records}"), "{output}", "{checkpoint}")
 }
