@@ -1,0 +1,75 @@
+// Times scans with a limit, in many pieces and of large values. Each has 20 s of the processor's
+// time, which doesn't depend on what else the machine is running.
+import splitjobs { Range, Scan, range }
+import unix { Process }
+
+const size = 100_000_000
+const frame_count = 4000
+const bins = 65_536
+
+type Problem = wrong_answer(Text) | too_slow(Text)
+
+fn time_used() -> Duration {
+  :ok(user, system, _) = Process.resource_usage() else panic("a process can measure itself")
+  Duration.from_ms((user + system) / 1000)
+}
+
+// Calls `request` until it says that the run is finished, and fails as soon as that's too late.
+fn time<E>(name: Str, request: fn() -> Bool fails E) {
+  began = time_used()
+  var requests = 0
+  while not request() {
+    requests += 1
+    if requests % 100 == 0 and time_used() - began > 20s { break }
+  }
+
+  took = time_used() - began
+  Console.print("{name}: {took}")
+  if took > 20s { fail Problem.too_slow(name) }
+}
+
+fn sum_in_a_million_pieces(name: Str, limit: Int, count: Int?) {
+  var run = Scan<Range, Int>.new("sums", range(0, size), :pieces(1_000_000)), last = 0
+  time(name, () => {
+    jobs = run.jobs(limit)
+    for job in jobs.first_items(count else jobs.size) {
+      _ = run.accept(job.run(n => n, (a, b) => a + b))
+      if run.take_ready().last() is some(total) { last = total }
+    }
+
+    run.is_finished()
+  })
+
+  if run.values_taken != size or last != 4_999_999_950_000_000 { fail Problem.wrong_answer(name) }
+}
+
+fn frame(number: Int) -> List<Int>? { List.filled(bins, number % 2) }
+
+fn add_counts(take left: List<Int>, right: List<Int>) -> List<Int> {
+  for bin, count in right { left[bin] += count }
+  left
+}
+
+// Runs one job of each request, which is its last, or else its first.
+fn running_histograms(name: Str, runs_last: Bool) {
+  var run = Scan<Range, List<Int>>.new("frames", range(0, frame_count), :pieces(1000))
+  var last = List<Int>()
+  time(name, () => {
+    jobs = run.jobs(limit: 8)
+    _ = run.accept(jobs[if runs_last { jobs.size - 1 } else { 0 }].run(frame, add_counts))
+    if run.take_ready().last() is some(counts) { last = counts }
+    run.is_finished()
+  })
+
+  if run.values_taken != frame_count or last != List.filled(bins, 2000) {
+    fail Problem.wrong_answer(name)
+  }
+}
+
+fn main() {
+  sum_in_a_million_pieces("a limit of 8", limit: 8, count: none)
+  sum_in_a_million_pieces("a limit of 1", limit: 1, count: none)
+  sum_in_a_million_pieces("the first 16 jobs", limit: 8, count: 16)
+  running_histograms("histograms by the first job", runs_last: false)
+  running_histograms("histograms by the last job", runs_last: true)
+}
