@@ -5,6 +5,7 @@
 // callers. If it were `pub`, each user's release would have to prove the package again.
 
 import ./engine/plan { Plan }
+import ./engine/step_set { StepSet, same_steps_alike }
 
 // Tells runs apart. A job's number only says which items it covers once it's known how the source
 // was cut, and that depends on its size and on how many pieces the policy asked for.
@@ -64,6 +65,7 @@ pub type Board<V: Owned> {
   pub readonly plan: Plan,
   users: List<List<Size>>,  // For each step, the steps that need its result.
   slots: List<Slot<V>>,
+  ready: StepSet,  // The steps that can run, so that a request needn't look at the others.
   pub readonly open_count: Size,
   pub readonly parts_taken: Size,
 }
@@ -91,6 +93,7 @@ pub type Board<V: Owned> {
   claim @parts_taken <= @plan.answer_count and every step, slot in @slots {
     (slot is :taken) == (@plan.first_answer() <= step < @plan.first_answer() + @parts_taken)
   }
+  claim are_ready(@ready, @plan, @slots)
 
 pub fn Board.new(take run: RunId, take plan: Plan) -> Board<V> {
   claim result.run == old run and identical(result.plan, old plan) and result.parts_taken == 0
@@ -100,7 +103,8 @@ pub fn Board.new(take run: RunId, take plan: Plan) -> Board<V> {
   count = plan.steps.size
   users = users_of(plan)
   slots = List.filled_by(count, _ => Slot<V>.open)
-  Board { run, plan, users, slots, open_count: count, parts_taken: 0 }
+  ready = ready_set(plan, slots)
+  Board { run, plan, users, slots, ready, open_count: count, parts_taken: 0 }
 }
 
 // Makes a board again from its `marks` and `held_results`. Returns none if no board with this plan
@@ -128,7 +132,17 @@ pub fn Board.restore(
 
   parts_taken = count_taken(marks, plan.first_answer())
   slots = filled_slots(marks, results)
-  Board { run, plan, users, open_count: slots.count(slot => slot is :open), slots, parts_taken }
+  ready = ready_set(plan, slots)
+  open_count = slots.count(slot => slot is :open)
+  Board { run, plan, users, slots, ready, open_count, parts_taken }
+}
+
+fn ready_set<V: Owned>(plan: Plan, slots: [Slot<V>]) -> StepSet {
+  proved require slots.size == plan.steps.size
+  claim are_ready(result, plan, slots)
+  claim never panics
+
+  StepSet.of(List.filled_by(slots.size, step => is_ready(plan, slots, step)))
 }
 
 // Counts the parts of the answer that have been taken, which begin at step `first`.
@@ -252,12 +266,12 @@ pub fn Board.held_results<V: Owned + Copy>(self) -> List<V> {
 pub fn Board.is_done(self, step: Size) -> Bool { @slots[step] is not :open }
 
 // Whether a step has been released, and has no result yet.
-fn Board.is_ready(self, step: Size) -> Bool {
-  proved require step < @slots.size
-  claim result == @awaits(step)
+fn is_ready<V: Owned>(plan: Plan, slots: [Slot<V>], step: Size) -> Bool {
+  proved require step < slots.size and slots.size == plan.steps.size
+  claim result == is_awaited(plan, slots, step)
   claim never panics
 
-  not @is_done(step) and @plan.steps[step].inputs().all(input => @is_done(input))
+  slots[step] is :open and plan.steps[step].inputs().all(input => slots[input] is not :open)
 }
 
 // With a limit, this leaves out each part of the answer after the first `limit` that haven't been
@@ -278,25 +292,19 @@ internal fn Board.ready_steps(self, limit: Int? = none) -> List<Size> {
   parts_left = @plan.answer_count - @parts_taken
   end = @next_part() + min(limit else parts_left, parts_left)
 
-  // The parts that have been taken are skipped, so that they don't slow a long run's requests.
-  @ready_between(0, @plan.first_answer()) + @ready_between(@next_part(), end)
-}
+  var steps = List<Size>(), start: Size = 0
+  while @ready.first_from(start) is some(step) and step < end {
+    invariant start <= end
+      and is_rising(steps)
+      and every other: Size { steps.has(other) == (other < start and @awaits(other)) }
 
-fn Board.ready_between(self, start: Size, end: Size) -> List<Size> {
-  proved require start <= end <= @slots.size
-  claim is_rising(result)
-  claim every step: Size { result.has(step) == (start <= step < end and @awaits(step)) }
+    decreases end - start
 
-  var ready = List<Size>()
-  for step in start..end {
-    invariant is_rising(ready) and every other: Size {
-      ready.has(other) == (start <= other < step and @awaits(other))
-    }
-
-    if @is_ready(step) { ready.push(step) }
+    steps.push(step)
+    start = step + 1
   }
 
-  ready
+  steps
 }
 
 // Returns a result that's held, as each one that a ready step needs is.
@@ -316,7 +324,7 @@ pub fn Board.awaited_step(self, id: JobId) -> Size fails Refusal {
 
   if id.run != @run or not 0 <= id.number < @slots.size { fail :unknown }
   if @is_done(id.number) { fail :duplicate }
-  if not @is_ready(id.number) { fail :unknown }
+  if not is_ready(@plan, @slots, id.number) { fail :unknown }
   id.number
 }
 
@@ -356,30 +364,30 @@ internal fn Board.record(edit self, step: Size, take value: V) -> List<Size> {
 
   // Only a step that needs this result can have been released by it.
   prove every next: Size {
-    if @awaits(next) { (old self).awaits(next) != @plan.steps[next].needs(step) }
-  } by {
-    prove every other: Int {
-      @has_result(other) == (other == step or (old self).has_result(other))
-    }
+    if is_awaited(@plan, @slots, next) { (old self).awaits(next) != @plan.steps[next].needs(step) }
   }
 
   prove every next: Size {
     @users[step].has(next) == (next < @slots.size and @plan.steps[next].needs(step))
   }
 
-  @ready_users(step)
+  released = ready_among(@plan, @slots, @users[step])
+  @ready.set(step, false)
+  for next in released { @ready.set(next, true) }
+  released
 }
 
-fn Board.ready_users(self, step: Size) -> List<Size> {
-  proved require step < @slots.size
+fn ready_among<V: Owned>(plan: Plan, slots: [Slot<V>], steps: [Size]) -> List<Size> {
+  proved require slots.size == plan.steps.size and is_rising(steps)
+  proved require every step in steps { step < slots.size }
   claim is_rising(result)
-  claim every next: Size {
-    result.has(next) == (@users[step].has(next) and @awaits(next))
+  claim every step: Size {
+    result.has(step) == (steps.has(step) and is_awaited(plan, slots, step))
   }
 
   claim never panics
 
-  @users[step].filter(user => @is_ready(user))
+  steps.filter(step => is_ready(plan, slots, step))
 }
 
 // Removes and returns the next parts of the answer, up to the first one that has no result yet.
@@ -428,11 +436,21 @@ pub spec fn Board.is_complete(self) -> Bool {
   every step in 0..@slots.size { @has_result(step) }
 }
 
+pub spec fn Board.awaits(self, step: Int) -> Bool { is_awaited(@plan, @slots, step) }
+
 // The step has no result yet, and each step that it needs has one.
-pub spec fn Board.awaits(self, step: Int) -> Bool {
-  0 <= step < @slots.size and not @has_result(step) and every input in 0..@slots.size {
-    if @plan.steps[step].needs(input) { @has_result(input) }
+spec fn is_awaited<V: Owned>(plan: Plan, slots: [Slot<V>], step: Int) -> Bool {
+  require slots.size == plan.steps.size
+
+  0 <= step < slots.size and slots[step] is :open and every input in 0..slots.size {
+    if plan.steps[step].needs(input) { slots[input] is not :open }
   }
+}
+
+spec fn are_ready<V: Owned>(ready: StepSet, plan: Plan, slots: [Slot<V>]) -> Bool {
+  slots.size == plan.steps.size
+    and ready.flags().size == slots.size
+    and every step in 0..slots.size { ready.has(step) == is_awaited(plan, slots, step) }
 }
 
 // The step doesn't give a part of the answer that's beyond the first `limit` untaken ones.
@@ -489,13 +507,13 @@ spec fn could_leave(plan: Plan, marks: [Mark], step: Int) -> Bool {
   if marks[step] is :open { return true }
   first = plan.first_answer()
   is_used = any user in 0..marks.size { plan.steps[user].needs(step) }
-  is_awaited = any user in 0..marks.size { plan.steps[user].needs(step) and marks[user] is :open }
+  is_wanted = any user in 0..marks.size { plan.steps[user].needs(step) and marks[user] is :open }
   is_early = any input in 0..marks.size { plan.steps[step].needs(input) and marks[input] is :open }
   not is_early
     and if marks[step] is :taken {
       step >= first and (step == first or marks[step - 1] is :taken)
     } else {
-      (marks[step] is :spent) == (is_used and not is_awaited)
+      (marks[step] is :spent) == (is_used and not is_wanted)
     }
 }
 
@@ -529,6 +547,8 @@ pub proof fn saved_alike<V: Owned>(a: Board<V>, b: Board<V>, marks: [Mark], resu
 
   prove if a.parts_taken < b.parts_taken { b.slots[a.next_part()] is :taken }
   prove if b.parts_taken < a.parts_taken { a.slots[b.next_part()] is :taken }
+
+  same_steps_alike(a.ready, b.ready)
 }
 
 proof fn rising_alike(a: [Size], b: [Size]) {

@@ -141,3 +141,18 @@ proof fn past_the_end(set: StepSet, height: Int, at: Int) {
 
   if height > 0 { past_the_end(set, height - 1, 2 * at) }
 }
+
+// The levels depend on nothing but the flags.
+pub proof fn same_steps_alike(a: StepSet, b: StepSet) {
+  require a.flags() == b.flags()
+  claim identical(a, b)
+
+  levels_alike(a, b, min(a.levels.size, b.levels.size) - 1)
+}
+
+proof fn levels_alike(a: StepSet, b: StepSet, top: Int) {
+  require a.flags() == b.flags() and 0 <= top < min(a.levels.size, b.levels.size)
+  claim every height in 0..=top { a.levels[height] == b.levels[height] }
+
+  if top > 0 { levels_alike(a, b, top - 1) }
+}
