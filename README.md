@@ -42,8 +42,9 @@ Make one with `new(name, source, policy)`. S is the source's type, and A is the 
 
 | Call | What it does |
 |-|-|
-| `jobs()` | Returns the jobs that have been released and have no result yet. Call it to begin, or to make lost jobs again. It looks at the whole plan, so don't call it for each result. |
+| `jobs()` | Returns the jobs that have been released and have no result yet. Call it to begin, or to make lost jobs again. It makes every one of them, so don't call it for each result. |
 | `jobs(limit: n)` | For a Collection or a Scan: the same, but a job that lists a piece is left out unless that piece is among the first n that haven't been taken. n has to be at least 1. |
+| `jobs(limit: n, first: k)` | The first k of those jobs, or all of them if there are fewer. Use it whenever you'll run only some. k has to be at least 1, and the limit can be left out. |
 | `accept(result)` | Returns the jobs that the result unblocks (a Collection has none). Or it fails with `:duplicate` or `:unknown`, and changes nothing. If you retry jobs, catch that. |
 | `is_finished()` | Says whether every job has a result. |
 | `progress()` | Returns `jobs_done`, which counts the jobs that have results, and `job_count`, which counts all of the run's jobs. |
@@ -81,8 +82,8 @@ fn main() {
 
   while not run.is_finished() {
     // At most 8 pieces' offsets are ever held, whatever order these jobs finish in.
-    jobs = run.jobs(limit: 8)
-    for job in jobs.first_items(16) { _ = run.accept(job.run(record_size, (a, b) => a + b)) }
+    jobs = run.jobs(limit: 8, first: 16)
+    for job in jobs { _ = run.accept(job.run(record_size, (a, b) => a + b)) }
 
     at = run.values_taken * 8
     var packed = List<u8>()
@@ -102,10 +103,11 @@ demo/offsets.stet does the same for a file's lines, on threads, and saves checks
 
 - **Taking.** The ready values are those that haven't been taken, in source order, up to the first piece whose list hasn't been accepted. There may be none. A scan's start is ready from the beginning, and counts as a value. Taking changes no job, and the coordinator doesn't keep what's taken, except for a start that a job still needs.
 - **A limit** keeps lists from piling up behind a slow worker. If you only run jobs that you got with a limit of n, then the coordinator holds at most n pieces' lists. A piece counts until it's taken, even if it has no values, so take before you ask. Otherwise you may get no jobs from a run that isn't finished. A scan's start doesn't count, and its first passes and combinations are never left out.
-- **A limit is only for that request.** `accept` still takes the result of a job that was left out, and still returns every job that it unblocks. So to stay within a limit, ignore those, and ask again. You're given the jobs that are still running too, so skip the ids that you've handed out.
+- **A limit is only for that request.** `accept` still takes the result of a job that was left out, and still returns every job that it unblocks. So to stay within a limit, ignore those, and ask again. You're given the jobs that are still running too, so skip the ids that you've handed out. To keep w workers busy, ask with `first: w`.
 - **A checkpoint** can be written with `json` or `bytes` if A can. It has a mark for each job, and only the values that a job or the rest of the answer needs. It holds a scan's start, and never the source.
 - **Resuming** gives the coordinator as it was, so results that were on their way are accepted. It fails with `:other_run` if the name, the source's size or the number of pieces wanted differs. Otherwise it fails with `:damaged` if no run of that kind could have been in that state. The values in a checkpoint are trusted, as a worker's are.
-- **Cost.** You can call `take_ready()` and `progress()` after every result. But `checkpoint()` looks at the whole plan, as `jobs()` does, and copies the values that are held. So take first, and save only now and then. With a limit, a collection's `jobs` looks at just that many pieces, but a scan's still looks at every first pass and combination.
+- **Cost.** You can call `take_ready()` and `progress()` after every result. But `checkpoint()` looks at the whole plan, and copies the values that are held. So take first, and in many pieces, save far less often than this example does.
+- **A request costs as much as the jobs that it returns.** Each holds a copy of its piece and of the totals that it needs, and finding it takes at most logarithmic time. A limit doesn't make that few jobs, since a scan's first passes and combinations are never left out. So either run all that you're given before you ask again, or say how many you want with `first`. Then a run's time, apart from saving, grows about linearly with its pieces. If you ask for them all and run only a few, it can grow with their square.
 
 ## Functions
 - `select` is the whole chain of maps and filters: it returns an item's value, or none to drop the item. To add a stage, call it from `select`, with `try` if it can drop an item. No list is built between stages. To go on from a scan or a collection, make `items(answer)` the next run's source.
@@ -136,10 +138,10 @@ Of whole runs (proved.stet):
 - A histogram of 256 bins that's built by `fold` counts each item once, in its own bin, however the bins are chosen.
 - From any point, a run can be finished in *rounds*: run all that `jobs()` returns with no limit, and repeat. That comes to an end, no result is refused, and `finish()` then answers. The proof runs a round's jobs one after another, and not on threads.
 
-Those hold for every policy and every order of jobs. At any point, you may run a job again, ask for jobs with any limit, take values, save and resume, or offer a result for a job that isn't due.
+Those hold for every policy and every order of jobs. At any point, you may run a job again, ask for jobs with any `limit` and `first`, take values, save and resume, or offer a result for a job that isn't due.
 
 Of limits:
-- `jobs(limit: n)` returns exactly the due jobs that the limit allows, in order.
+- `jobs(limit: n)` returns exactly the due jobs that the limit allows, in order. With `first: k`, it returns exactly the first k of those, or all of them if there are fewer.
 - If a new collection or scan is only given the results of jobs that came with a limit of n, it never holds more than n pieces' lists. That counts lists, and not memory: a scan also holds its pieces' totals, whatever the limit.
 - Straight after `take_ready()`, any limit gives a job, unless the run is finished.
 

@@ -275,12 +275,15 @@ fn is_ready<V: Owned>(plan: Plan, slots: [Slot<V>], step: Size) -> Bool {
 }
 
 // With a limit, this leaves out each part of the answer after the first `limit` that haven't been
-// taken.
-internal fn Board.ready_steps(self, limit: Int? = none) -> List<Size> {
-  proved require if limit is some(parts) { parts >= 1 }
-  claim is_rising(result)
+// taken. With `first`, it stops once it has that many steps.
+internal fn Board.ready_steps(self, limit: Int? = none, first: Int? = none) -> List<Size> {
+  proved require (limit else 1) >= 1 and (first else 1) >= 1
+  claim is_rising(result) and result.size <= (first else result.size)
   claim every step: Size {
-    result.has(step) == (@awaits(step) and @is_within(limit, step))
+    result.has(step)
+      == (@awaits(step)
+        and @is_within(limit, step)
+        and not (first == result.size and step > result[result.size - 1]))
   }
 
   // Until the run is finished, there's something to do, or else a part to take first.
@@ -288,16 +291,17 @@ internal fn Board.ready_steps(self, limit: Int? = none) -> List<Size> {
     result.is_empty() == (@open_count == 0)
   }
 
-  proof if @slots.find_where(slot => slot is :open) is some(first) { prove @awaits(first) }
+  proof if @slots.find_where(slot => slot is :open) is some(earliest) { prove @awaits(earliest) }
   parts_left = @plan.answer_count - @parts_taken
   end = @next_part() + min(limit else parts_left, parts_left)
 
   var steps = List<Size>(), start: Size = 0
-  while @ready.first_from(start) is some(step) and step < end {
+  while first != steps.size and @ready.first_from(start) is some(step) and step < end {
     invariant start <= end
       and is_rising(steps)
       and every other: Size { steps.has(other) == (other < start and @awaits(other)) }
 
+    invariant steps.size <= (first else steps.size) and start == (steps.last() else -1) + 1
     decreases end - start
 
     steps.push(step)

@@ -52,13 +52,22 @@ pub fn Collection.checkpoint<S: Splittable, A: Owned + Copy>(self) -> Checkpoint
 }
 
 // Returns each job that has no result yet. All of them are released from the start. With a limit,
-// it only returns the jobs of the first `limit` pieces that haven't been taken.
-pub fn Collection.jobs(self, limit: Positive? = none) -> List<CollectJob<S>> {
+// it only returns the jobs of the first `limit` pieces that haven't been taken. With `first`, it
+// returns only that many, from the front, and doesn't spend time on making the rest.
+pub fn Collection.jobs(
+  self,
+  limit: Positive? = none,
+  first: Positive? = none,
+) -> List<CollectJob<S>> {
   claim are_in_order(result.map(job => job.id))
   claim result.all(job => @is_due(job) and is_allowed(@board, limit, job.id.number))
+  claim result.size <= (first else result.size)
+
+  // An allowed job is only left out if as many as were wanted come before it.
   claim every step: Size {
     if @board.awaits(step) and is_allowed(@board, limit, step) {
       result.any(job => job.id.number == step)
+        or (first == result.size and result.all(job => job.id.number < step))
     }
   }
 
@@ -69,7 +78,7 @@ pub fn Collection.jobs(self, limit: Positive? = none) -> List<CollectJob<S>> {
 
   claim never panics
 
-  @board.ready_steps(limit).map(step => @job(step))
+  @board.ready_steps(limit, first).map(step => @job(step))
 }
 
 // Accepts a job's result, which never unblocks another job. A refusal changes nothing.

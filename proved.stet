@@ -44,11 +44,11 @@ pub port Folding {
 
 // What can happen next in a run whose results hold values of type V.
 pub type Move<V> =
-  | run(Size)             // Runs a job that was handed out at any time, even one that's done.
-  | ask_again(Positive?)  // Calls `jobs`, with this limit unless the run is a reduction.
-  | stray(JobResult<V>)   // Offers any result at all, unless it has the id of a job that's due.
-  | take_ready            // Takes the values that are ready, unless the run is a reduction.
-  | resume                // Replaces the coordinator with one that's resumed from its checkpoint.
+  | run(Size)  // Runs a job that was handed out at any time, even one that's done.
+  | ask_again(limit: Positive?, first: Positive?)  // Calls `jobs`. A reduction takes neither.
+  | stray(JobResult<V>)  // Offers any result at all, unless it has the id of a job that's due.
+  | take_ready  // Takes the values that are ready, unless the run is a reduction.
+  | resume  // Replaces the coordinator with one that's resumed from its checkpoint.
 
 pub type ReduceMove = Move<Total<Int>>
 pub type FoldMove = Move<Total<Tally>>
@@ -195,7 +195,7 @@ fn reduce_by<W: Worker>(
         done = run_reduce_job(worker, run, released.get(pick) else continue)
         run.accept(done) catch _ { continue }
       }
-      :ask_again(_) => run.jobs()
+      :ask_again(_, _) => run.jobs()
       :stray(done) if run.jobs().any(job => job.id == done.id) => continue
       :stray(done) => run.accept(done) catch _ { continue }
       :take_ready => continue
@@ -244,7 +244,7 @@ fn scan<S: Splittable of Int>(
 
     due = match move {
       :run(pick) => run.accept(run_scan_job(released.get(pick) else continue)) catch _ { continue }
-      :ask_again(limit) => run.jobs(limit)
+      :ask_again(limit, first_few) => run.jobs(limit, first_few)
       :stray(done) if run.jobs().any(job => job.id == done.id) => continue
       :stray(done) => run.accept(done) catch _ { continue }
       :take_ready => {
@@ -292,7 +292,7 @@ fn collect<S: Splittable of Int>(source: S, policy: Policy, moves: [CollectMove]
 
     match move {
       :run(pick) => run.accept(run_collect_job(released.get(pick) else continue)) catch _ {}
-      :ask_again(limit) => released.append(run.jobs(limit))
+      :ask_again(limit, first) => released.append(run.jobs(limit, first))
       :stray(done) if run.jobs().any(job => job.id == done.id) => continue
       :stray(done) => run.accept(done) catch _ {}
       :take_ready => taken.append(take_values(edit run))

@@ -120,13 +120,18 @@ pub fn Scan.checkpoint(self) -> Checkpoint<A> {
 
 // Returns each job that has been released and has no result yet. It changes nothing, so it also
 // makes the jobs again if a worker lost them. With a limit, it only returns the second passes of
-// the first `limit` pieces that haven't been taken, and still returns all other jobs.
-pub fn Scan.jobs(self, limit: Positive? = none) -> List<ScanJob<S, A>> {
+// the first `limit` pieces that haven't been taken, and still returns all other jobs. With `first`,
+// it returns only that many, from the front, and doesn't spend time on making the rest.
+pub fn Scan.jobs(self, limit: Positive? = none, first: Positive? = none) -> List<ScanJob<S, A>> {
   claim are_in_order(result.map(job => job.id))
   claim result.all(job => @is_due(job) and is_allowed(@board, limit, job.id.number))
+  claim result.size <= (first else result.size)
+
+  // An allowed job is only left out if as many as were wanted come before it.
   claim every step: Size {
     if @board.awaits(step) and is_allowed(@board, limit, step) {
       result.any(job => job.id.number == step)
+        or (first == result.size and result.all(job => job.id.number < step))
     }
   }
 
@@ -137,7 +142,7 @@ pub fn Scan.jobs(self, limit: Positive? = none) -> List<ScanJob<S, A>> {
 
   claim never panics
 
-  @board.ready_steps(limit).map(step => @job(step))
+  @board.ready_steps(limit, first).map(step => @job(step))
 }
 
 // Accepts a job's result, and returns the jobs that it unblocks. A refusal changes nothing.

@@ -65,11 +65,8 @@ fn write_offsets(take records: Text, output: Path, checkpoint: Path) {
 
   while not run.is_finished() {
     // The limit bounds the offsets that are in memory, whatever order the jobs finish in.
-    jobs = run.jobs(limit: max_pieces_held)
-    results = parallel.map(jobs.first_items(jobs_per_checkpoint), job => {
-      job.run(line => some(line.size + 1), (a, b) => a + b)
-    })
-
+    jobs = run.jobs(limit: max_pieces_held, first: jobs_per_checkpoint)
+    results = parallel.map(jobs, job => job.run(line => some(line.size + 1), (a, b) => a + b))
     for done in take results { _ = run.accept(done) }
 
     at = run.values_taken * offset_size

@@ -6,7 +6,7 @@ part of proved
 
 pub type LimitedMove =
   | run(Size)  // Runs a job that was handed out at any time, even one that's done.
-  | ask
+  | ask(first: Positive?)
   | take_ready
   | resume
 
@@ -30,7 +30,7 @@ fn collect_within<S: Splittable of Int>(
 
     match move {
       :run(pick) => run.accept(run_collect_job(given.get(pick) else continue)) catch _ {}
-      :ask => given.append(run.jobs(limit))
+      :ask(first) => given.append(run.jobs(limit, first))
       :take_ready => taken.append(run.take_ready())
       :resume => run = resumed_collection(run, setup.name, setup.source, setup.policy)
     }
@@ -58,7 +58,7 @@ fn scan_within<S: Splittable of Int>(
     match move {
       // The jobs that a result unblocks weren't got with the limit, so they're ignored.
       :run(pick) => _ = run.accept(run_scan_job(given.get(pick) else continue)) catch _ { continue }
-      :ask => given.append(run.jobs(limit))
+      :ask(first) => given.append(run.jobs(limit, first))
       :take_ready => taken.append(run.take_ready())
       :resume => run = resumed_scan(run, setup.name, setup.source, setup.policy)
     }

@@ -23,8 +23,7 @@ fn Caller.jobs_wanted(self) -> Positive? {
 }
 
 fn Caller.jobs_to_run<Job>(self, jobs: [Job]) -> [Job] {
-  given = jobs.first_items(@jobs_wanted() else jobs.size)
-  if @has_slow_worker and given.size > 1 { given[1..] } else { given }
+  if @has_slow_worker and jobs.size > 1 { jobs[1..] } else { jobs }
 }
 
 fn new_scan() -> Scan<Range, Int> { Scan.new("sums", range(0, size), :piece_size(1)) }
@@ -32,7 +31,7 @@ fn new_scan() -> Scan<Range, Int> { Scan.new("sums", range(0, size), :piece_size
 fn scan(caller: Caller, deadline: Int) {
   var run = new_scan(), taken = List<Int>()
   while not run.is_finished() {
-    for job in caller.jobs_to_run(run.jobs(caller.limit)) {
+    for job in caller.jobs_to_run(run.jobs(caller.limit, caller.jobs_wanted())) {
       _ = run.accept(job.run(n => n, (a, b) => a + b))
       taken.append(run.take_ready())
       if job.id.number % 1000 == 0 and micros_used() > deadline { fail Problem.too_slow(caller) }
@@ -46,7 +45,7 @@ fn collect(caller: Caller, deadline: Int) {
   var run = Collection<Range, Int>.new("numbers", range(0, size), :piece_size(1))
   var taken = List<Int>()
   while not run.is_finished() {
-    for job in caller.jobs_to_run(run.jobs(caller.limit)) {
+    for job in caller.jobs_to_run(run.jobs(caller.limit, caller.jobs_wanted())) {
       run.accept(job.run(n => some(n)))
       taken.append(run.take_ready())
       if job.id.number % 1000 == 0 and micros_used() > deadline { fail Problem.too_slow(caller) }

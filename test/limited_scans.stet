@@ -28,11 +28,10 @@ fn time<E>(name: Str, request: fn() -> Bool fails E) {
   if took > 20s { fail Problem.too_slow(name) }
 }
 
-fn sum_in_a_million_pieces(name: Str, limit: Int, count: Int?) {
+fn sum_in_a_million_pieces(name: Str, limit: Int, first: Int?) {
   var run = Scan<Range, Int>.new("sums", range(0, size), :pieces(1_000_000)), last = 0
   time(name, () => {
-    jobs = run.jobs(limit)
-    for job in jobs.first_items(count else jobs.size) {
+    for job in run.jobs(limit, first) {
       _ = run.accept(job.run(n => n, (a, b) => a + b))
       if run.take_ready().last() is some(total) { last = total }
     }
@@ -55,8 +54,8 @@ fn running_histograms(name: Str, runs_last: Bool) {
   var run = Scan<Range, List<Int>>.new("frames", range(0, frame_count), :pieces(1000))
   var last = List<Int>()
   time(name, () => {
-    jobs = run.jobs(limit: 8)
-    _ = run.accept(jobs[if runs_last { jobs.size - 1 } else { 0 }].run(frame, add_counts))
+    jobs = if runs_last { run.jobs(limit: 8) } else { run.jobs(limit: 8, first: 1) }
+    _ = run.accept(jobs[jobs.size - 1].run(frame, add_counts))
     if run.take_ready().last() is some(counts) { last = counts }
     run.is_finished()
   })
@@ -67,9 +66,9 @@ fn running_histograms(name: Str, runs_last: Bool) {
 }
 
 fn main() {
-  sum_in_a_million_pieces("a limit of 8", limit: 8, count: none)
-  sum_in_a_million_pieces("a limit of 1", limit: 1, count: none)
-  sum_in_a_million_pieces("the first 16 jobs", limit: 8, count: 16)
+  sum_in_a_million_pieces("a limit of 8", limit: 8, first: none)
+  sum_in_a_million_pieces("a limit of 1", limit: 1, first: none)
+  sum_in_a_million_pieces("the first 16 jobs", limit: 8, first: 16)
   running_histograms("histograms by the first job", runs_last: false)
   running_histograms("histograms by the last job", runs_last: true)
 }

@@ -27,7 +27,7 @@ fn collect(is_reversed: Bool) {
   check("collection", taken == List.filled_by(size, n => n) and run.finish().is_empty())
 }
 
-// A collection's request only looks at the pieces within its limit.
+// A request only looks at the jobs that it returns.
 fn collect_with_a_limit() {
   var run = Collection<Range, Int>.new("numbers", range(0, size), :piece_size(1))
   var taken = List<Int>()

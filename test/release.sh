@@ -72,7 +72,7 @@ for kind in Collection Reduction Scan; do
 done
 
 for kind in Collection Scan; do
-  for call in 'jobs(limit: 1)' 'take_ready()' 'finish_in_parts()'; do
+  for call in 'jobs(limit: 1)' 'jobs(first: 1)' 'take_ready()' 'finish_in_parts()'; do
     releases_alone $kind "_ = run.$call"
   done
 done

@@ -47,6 +47,16 @@ test "a piece counts until it's taken, and a resumed run counts from the same pi
   expect run.finish() == [16, 25, 36, 49, 64, 81]
 }
 
+test "a request can ask for just its first jobs" {
+  var run = squares()
+  all = run.jobs()
+  expect run.jobs(first: 2) == all[..2] and run.jobs(first: each(5, 6, Int.max_value())) == all
+
+  run.accept(all[1].run(square))
+  expect run.jobs(limit: 4, first: 2) == [all[0], all[2]]
+  expect run.jobs(limit: 2, first: 2) == [all[0]]
+}
+
 test "a result is accepted for a job that a limit left out" {
   var run = squares()
   last = run.jobs()[4].run(square)
@@ -69,6 +79,8 @@ test "a piece with no values counts until it's taken too" {
   expect run.take_ready() == [4] and pieces_given(run, 1) == [3]
 }
 
+type Few = Int where 1 <= it <= 8
+
 // The limits that tell a run's pieces apart, and one that would overflow if it were added to.
 fn limits_for(piece_count: Size) -> List<Int> {
   List.filled_by(piece_count + 1, n => n + 1) + [Int.max_value()]
@@ -79,6 +91,7 @@ test "at any point, a limit leaves out just the jobs of a collection's later pie
   policy: Policy,
   order: List<u8>,
   skips: List<Bool>,
+  first: Few,
 ) {
   var run = Collection<Erratic, Text>.new("run", source, policy)
   var pending = run.jobs(), schedule = copy order
@@ -92,7 +105,9 @@ test "at any point, a limit leaves out just the jobs of a collection's later pie
 
     for limit in limits_for(untaken.size) {
       allowed = untaken.first_items(min(limit, untaken.size))
-      expect run.jobs(limit) == pending.filter(left => allowed.has(left.id.number))
+      given = pending.filter(left => allowed.has(left.id.number))
+      expect run.jobs(limit) == given
+      expect run.jobs(limit, first) == given.first_items(first)
     }
   }
 }
@@ -130,6 +145,7 @@ test "at any point, a limit leaves out just the second passes of a scan's later 
   policy: Policy,
   order: List<u8>,
   skips: List<Bool>,
+  first: Few,
 ) {
   var run = Scan<Erratic, Text>.new("run", source, policy, start)
   var pending = run.jobs(), schedule = copy order, done = List<Int>()
@@ -148,8 +164,9 @@ test "at any point, a limit leaves out just the second passes of a scan's later 
     due = pending.sorted_by(left => left.id.number)
     for limit in limits_for(untaken.size) {
       allowed = untaken.first_items(min(limit, untaken.size))
-      expect run.jobs(limit)
-        == due.filter(left => left.work is not :scan(_, _) or allowed.has(left.id.number))
+      given = due.filter(left => left.work is not :scan(_, _) or allowed.has(left.id.number))
+      expect run.jobs(limit) == given
+      expect run.jobs(limit, first) == given.first_items(first)
     }
   }
 }
