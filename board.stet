@@ -132,6 +132,10 @@ pub fn Board.restore(
 
   parts_taken = count_taken(marks, plan.first_answer())
   slots = filled_slots(marks, results)
+  prove slots.size == marks.size and every step, slot in slots {
+    (slot is :open) == (marks[step] is :open) and (slot is :spent) == (marks[step] is :spent)
+  }
+
   ready = ready_set(plan, slots)
   open_count = slots.count(slot => slot is :open)
   Board { run, plan, users, slots, ready, open_count, parts_taken }
@@ -376,8 +380,7 @@ internal fn Board.record(edit self, step: Size, take value: V) -> List<Size> {
   }
 
   released = ready_among(@plan, @slots, @users[step])
-  @ready.set(step, false)
-  for next in released { @ready.set(next, true) }
+  @ready.replace(step, released)
   released
 }
 

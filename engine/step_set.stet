@@ -24,9 +24,26 @@ pub fn StepSet.of(take flags: List<Bool>) -> StepSet {
   StepSet { levels }
 }
 
-// Adds a step or removes it.
-pub fn StepSet.set(edit self, step: Size, flag: Bool) {
-  require step < @levels[0].size
+// Removes one step, and adds some others.
+pub fn StepSet.replace(edit self, removed: Size, added: [Size]) {
+  require removed < @levels[0].size and added.all(step => step < @levels[0].size)
+  claim @flags().size == (old self).flags().size and every step: Size {
+    @has(step) == (added.has(step) or (step != removed and (old self).has(step)))
+  }
+
+  claim never panics
+
+  @set(removed, false)
+  for at, next in added {
+    invariant @flags().size == (old self).flags().size and every step: Size {
+      @has(step) == (added[..at].has(step) or (step != removed and (old self).has(step)))
+    }
+
+    @set(next, true)
+  }
+}
+
+fn StepSet.set(edit self, step: Size, flag: Bool) {
   claim @flags().size == (old self).flags().size and every other, now in @flags() {
     now == if other == step { flag } else { (old self).flags()[other] }
   }
