@@ -1,10 +1,7 @@
 # Notes
 
 ## Open questions about the spec
-- **Does a limit hold across a restart from an older checkpoint?** Results that were on their way
-  are still accepted, even if they're beyond the limit as it stood at that checkpoint. Refusing them
-  would change accepting. So rule 13 is about one coordinator from its beginning, with any saving
-  and resuming that loses nothing.
+None.
 
 ## Rules that must always hold
 1. I get the answer of one sequential pass, however the source was split and in whatever order the
@@ -24,10 +21,21 @@
 12. Any checkpoint is either refused, or gives a coordinator that never panics and can be run to its
     end.
 13. If I run only jobs that I got with a limit of N, and take what's ready before each request, the
-    coordinator never holds more than N pieces' lists.
+    coordinator never holds more than N pieces' lists, unless I go back to an older checkpoint.
 14. Whatever limits I give, every job that I get is due, and the answer is the same.
+15. The package never stops my program's release, whichever of its calls I use.
+16. However its records or output changed before a restart, the offsets demo either refuses or ends
+    with the right offsets. It never changes my records.
+17. If I ask for jobs as documented, a limited run's time, apart from saving, grows about linearly
+    with its pieces.
 
 ## Other rules
+- After going back to an older checkpoint, results that were on their way are accepted, even beyond
+  the limit.
+- A limited request may give no jobs while a piece is waiting to be taken.
+- The offsets demo knows its records by their contents, so it resumes on a copy under another name.
+  It drops whatever follows the counted offsets in its output, and refuses a checkpoint that has no
+  checksums as damaged.
 - Runs are told apart by their name, size of source and number of pieces wanted, and by nothing
   else. So a sum of `range(100, 200)` accepts a result or a checkpoint from one of `range(0, 100)`
   with the same name and policy.

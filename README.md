@@ -105,7 +105,7 @@ demo/offsets.stet does the same for a file's lines, on threads, and saves checks
 - **A limit** keeps lists from piling up behind a slow worker. If you only run jobs that you got with a limit of n, then the coordinator holds at most n pieces' lists. A piece counts until it's taken, even if it has no values, so take before you ask. Otherwise you may get no jobs from a run that isn't finished. A scan's start doesn't count, and its first passes and combinations are never left out.
 - **A limit is only for that request.** `accept` still takes the result of a job that was left out, and still returns every job that it unblocks. So to stay within a limit, ignore those, and ask again. You're given the jobs that are still running too, so skip the ids that you've handed out. To keep w workers busy, ask with `first: w`.
 - **A checkpoint** can be written with `json` or `bytes` if A can. It has a mark for each job, and only the values that a job or the rest of the answer needs. It holds a scan's start, and never the source.
-- **Resuming** gives the coordinator as it was, so results that were on their way are accepted. It fails with `:other_run` if the name, the source's size or the number of pieces wanted differs. Otherwise it fails with `:damaged` if no run of that kind could have been in that state. The values in a checkpoint are trusted, as a worker's are.
+- **Resuming** gives the coordinator as it was, so results that were on their way are accepted, even those that are beyond a limit at that checkpoint. It fails with `:other_run` if the name, the source's size or the number of pieces wanted differs. Otherwise it fails with `:damaged` if no run of that kind could have been in that state. The values in a checkpoint are trusted, as a worker's are.
 - **Cost.** You can call `take_ready()` and `progress()` after every result. But `checkpoint()` looks at the whole plan, and copies the values that are held. So take first, and in many pieces, save far less often than this example does.
 - **A request costs as much as the jobs that it returns.** Each holds a copy of its piece and of the totals that it needs, and finding it takes at most logarithmic time. A limit doesn't make that few jobs, since a scan's first passes and combinations are never left out. So either run all that you're given before you ask again, or say how many you want with `first`. Then a run's time, apart from saving, grows about linearly with its pieces. If you ask for them all and run only a few, it can grow with their square.
 
@@ -143,7 +143,7 @@ Those hold for every policy and every order of jobs. At any point, you may run a
 Of limits:
 - `jobs(limit: n)` returns exactly the due jobs that the limit allows, in order. With `first: k`, it returns exactly the first k of those, or all of them if there are fewer.
 - If a new collection or scan is only given the results of jobs that came with a limit of n, it never holds more than n pieces' lists. That counts lists, and not memory: a scan also holds its pieces' totals, whatever the limit.
-- Straight after `take_ready()`, any limit gives a job, unless the run is finished.
+- Straight after `take_ready()`, a request with any `limit` and `first` gives a job, unless the run is finished.
 
 Of checkpoints:
 - Resuming from a coordinator's checkpoint, with the same name, source and policy, gives an identical coordinator, so long as at most 2^62 values have been taken. Writing it as JSON or bytes, and reading it back, is only tested.
@@ -163,7 +163,7 @@ Of panics:
 - `accept` never panics, whatever id, kind or value a result has. Nor do `jobs()`, `finish()` and `finish_in_parts()`.
 - Nor does making a coordinator over a range or a list, or running its jobs. So although `stet add` counts guards and calls of `panic` in the package, these calls never trip one.
 - That leaves out a panic in a source of your own, running out of memory or stack, and an answer with more values than an Int can count.
-- These mistakes are checked at run time, and do panic: a limit or a policy's number below 1, and a `range` with more items than an Int can count.
+- These mistakes are checked at run time, and do panic: a `limit`, a `first` or a policy's number below 1, and a `range` with more items than an Int can count.
 
 ## What's only tested
 - A job passes on the first failure of `select`, `add` or `combine`, and can then be run again.
@@ -172,7 +172,9 @@ Of panics:
 - A new coordinator with the same name, source and policy accepts an earlier one's results.
 - JSON and bytes, including checkpoints, and results that are cut short.
 - A checkpoint is refused as damaged exactly when no run could have given it, and never resumes as another kind. Every combination of marks is tried for runs of up to three or four pieces.
-- The numbers that `progress()` returns, the memory and time of long runs, a checkpoint's size, and that demo/offsets.stet survives crashes and power cuts.
+- The numbers that `progress()` returns, the memory and time of long runs and of requests, and a checkpoint's size.
+- demo/offsets.stet survives crashes and power cuts, and it and the long run above refuse what they're said to.
+- A program that adds the package can be released, whichever one of its calls it makes. Unless the program has claims of its own, its release proves none of the package's again. `stet prove deps` does.
 - A result is freed once no job needs it, and `Unfinished` counts the jobs that are left.
 - A scan's cost: it calls `select` at most twice for each item, and `combine` at most twice for each item and once more for each piece.
 

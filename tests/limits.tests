@@ -67,6 +67,23 @@ test "a result is accepted for a job that a limit left out" {
   expect pieces_given(run, 2) == [1, 2]
 }
 
+test "after going back to an older checkpoint, results are accepted even beyond the limit" {
+  var run = Collection<Range, Int>.new("numbers", range(0, 5), :pieces(5))
+  saved = run.checkpoint()
+  early = run.jobs(limit: 2).map(job => job.run(n => some(n)))
+  for done in early { run.accept(done) }
+  expect run.take_ready() == [0, 1] and pieces_given(run, 2) == [3, 4]
+  late = run.jobs(limit: 2).map(job => job.run(n => some(n)))
+
+  run = Collection.resume("numbers", range(0, 5), :pieces(5), saved)
+  for done in late + [early[1]] { run.accept(done) }
+  expect pieces_given(run, 2) == [1]
+
+  run.accept(early[0])
+  expect run.jobs(limit: 2).is_empty()
+  expect run.take_ready() == [0, 1, 2, 3] and pieces_given(run, 2) == [5]
+}
+
 test "a piece with no values counts until it's taken too" {
   var run = Collection<Items<Int>, Int>.new("even", items([1, 3, 4, 5, 7, 9, 6, 8]), :pieces(4))
   expect pieces_given(run, 1) == [1]
