@@ -34,13 +34,7 @@ pub fn StepSet.replace(edit self, removed: Size, added: [Size]) {
   claim never panics
 
   @set(removed, false)
-  for at, next in added {
-    invariant @flags().size == (old self).flags().size and every step: Size {
-      @has(step) == (added[..at].has(step) or (step != removed and (old self).has(step)))
-    }
-
-    @set(next, true)
-  }
+  for next in added { @set(next, true) }
 }
 
 fn StepSet.set(edit self, step: Size, flag: Bool) {
@@ -68,14 +62,12 @@ pub fn StepSet.first_from(self, start: Size) -> Size? {
   for height, level in @levels {
     // The search has passed over the steps from `start` up to this flag's, and none is in the set.
     invariant start <= span_start(height, at) and @has_none(start, span_start(height, at))
-    invariant height == 0 or at >= 1
 
     if is_set(level, at) { return @first_under(height, at) }
     proof none_under(self, height, at)
     proof spans_rise(height, at)
     if is_set(level, at + 1) { return @first_under(height, at + 1) }
     proof none_under(self, height, at + 1)
-    proof spans_rise(height, at + 1)
     at = at / 2 + 1
   }
 
@@ -163,13 +155,4 @@ proof fn past_the_end(set: StepSet, height: Int, at: Int) {
 pub proof fn same_steps_alike(a: StepSet, b: StepSet) {
   require a.flags() == b.flags()
   claim identical(a, b)
-
-  levels_alike(a, b, min(a.levels.size, b.levels.size) - 1)
-}
-
-proof fn levels_alike(a: StepSet, b: StepSet, top: Int) {
-  require a.flags() == b.flags() and 0 <= top < min(a.levels.size, b.levels.size)
-  claim every height in 0..=top { a.levels[height] == b.levels[height] }
-
-  if top > 0 { levels_alike(a, b, top - 1) }
 }
