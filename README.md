@@ -44,7 +44,7 @@ Make one with `new(name, source, policy)`. S is the source's type, and A is the 
 |-|-|
 | `jobs()` | Returns the jobs that have been released and have no result yet. Call it to begin, or to make lost jobs again. It makes every one of them, so don't call it for each result. |
 | `jobs(limit: n)` | For a Collection or a Scan: the same, but a job that lists a piece is left out unless that piece is among the first n that haven't been taken. n has to be at least 1. |
-| `jobs(limit: n, first: k)` | The first k of those jobs, or all of them if there are fewer. Use it whenever you'll run only some. k has to be at least 1, and the limit can be left out. |
+| `jobs(limit: n, first: k)` | Returns the first k of those jobs, or all of them if there are fewer. Use it whenever you'll run only some. k has to be at least 1, and the limit can be left out. |
 | `accept(result)` | Returns the jobs that the result unblocks (a Collection has none). Or it fails with `:duplicate` or `:unknown`, and changes nothing. If you retry jobs, catch that. |
 | `is_finished()` | Says whether every job has a result. |
 | `progress()` | Returns `jobs_done`, which counts the jobs that have results, and `job_count`, which counts all of the run's jobs. |
@@ -107,7 +107,7 @@ demo/offsets.stet does the same for a file's lines, on threads, and saves checks
 - **A checkpoint** can be written with `json` or `bytes` if A can. It has a mark for each job, and only the values that a job or the rest of the answer needs. It holds a scan's start, and never the source.
 - **Resuming** gives the coordinator as it was, so results that were on their way are accepted, even those that are beyond a limit at that checkpoint. It fails with `:other_run` if the name, the source's size or the number of pieces wanted differs. Otherwise it fails with `:damaged` if no run of that kind could have been in that state. The values in a checkpoint are trusted, as a worker's are.
 - **Cost.** You can call `take_ready()` and `progress()` after every result. But `checkpoint()` looks at the whole plan, and copies the values that are held. So take first, and in many pieces, save far less often than this example does.
-- **A request costs as much as the jobs that it returns.** Each holds a copy of its piece and of the totals that it needs, and finding it takes at most logarithmic time. A limit doesn't make that few jobs, since a scan's first passes and combinations are never left out. So either run all that you're given before you ask again, or say how many you want with `first`. Then a run's time, apart from saving, grows about linearly with its pieces. If you ask for them all and run only a few, it can grow with their square.
+- **A request costs as much as the jobs that it returns.** Each holds a copy of its piece and of the totals that it needs, and finding it takes at most logarithmic time. Even with a limit, a scan can return a job for every piece, since its first passes and combinations are never left out. So either run all that you're given before you ask again, or say how many you want with `first`. Then a run's time, apart from saving, grows about linearly with its pieces. If you ask for them all and run only a few, it can grow with their square.
 
 ## Functions
 - `select` is the whole chain of maps and filters: it returns an item's value, or none to drop the item. To add a stage, call it from `select`, with `try` if it can drop an item. No list is built between stages. To go on from a scan or a collection, make `items(answer)` the next run's source.
