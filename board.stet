@@ -300,14 +300,13 @@ internal fn Board.ready_steps(self, limit: Int? = none, first: Int? = none) -> L
   end = @next_part() + min(limit else parts_left, parts_left)
 
   var steps = List<Size>(), start: Size = 0
-  while first != steps.size and @ready.first_from(start) is some(step) and step < end {
-    invariant start <= end
-      and is_rising(steps)
+  for count in 0..(first else end) {
+    invariant count <= start <= end and steps.size == count and start == (steps.last() else -1) + 1
+    invariant is_rising(steps)
       and every other: Size { steps.has(other) == (other < start and @awaits(other)) }
 
-    invariant steps.size <= (first else steps.size) and start == (steps.last() else -1) + 1
-    decreases end - start
-
+    step = @ready.first_from(start) else break
+    if step >= end { break }
     steps.push(step)
     start = step + 1
   }

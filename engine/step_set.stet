@@ -77,14 +77,15 @@ pub fn StepSet.first_from(self, start: Size) -> Size? {
 
 // Returns the lowest of the steps that a flag stands for.
 fn StepSet.first_under(self, top: Size, flag: Size) -> Size {
-  proved require top < @levels.size and is_set(@levels[top], flag)
+  proved require top < @levels.size and flag < @levels[top].size and @levels[top][flag]
   claim result >= span_start(top, flag) and @has(result)
   claim @has_none(span_start(top, flag), result)
   claim never panics
 
   var at = flag
   for height in reverse 0..top {
-    invariant is_set(@levels[height], at) and span_start(height, at) >= span_start(top, flag)
+    invariant at < @levels[height].size and @levels[height][at]
+    invariant span_start(height, at) >= span_start(top, flag)
     invariant @has_none(span_start(top, flag), span_start(height, at))
 
     proof none_under(self, height, 2 * at)

@@ -103,3 +103,18 @@ fn main() {
 }
 END
 releases_and_prints '[0, 1, 3]'
+
+# A `must` line covers the package's code too.
+cat > src/main.stet <<'END'
+must not panic
+must terminate
+
+import local/splitjobs { Range, Scan, range }
+
+fn main() {
+  var run = Scan<Range, Int>.new("sums", range(0, 10), :pieces(1))
+  for job in run.jobs(limit: 1, first: 1) { _ = run.accept(job.run(n => n, (a, b) => a +% b)) }
+  Console.print("{run.is_finished()}")
+}
+END
+releases_and_prints true
