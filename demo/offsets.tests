@@ -60,6 +60,39 @@ fn command(records: Str, output: Str, checkpoint: Str) -> u8 {
   with Env = take env, Log = FakeLog.new() { main() }
 }
 
+fn offsets_written_for(records: Str) -> List<u64> {
+  io.save("in", records)
+  expect command("in", "out", "saved") == 0
+  io.read("out").chunks(offset_size).map(offset => offset.be64(0) else panic("it's cut short"))
+}
+
+test "a line's ending counts as one byte, whatever it is" {
+  expect offsets_written_for("ab\r\ncd\r\nef\r\n") == [0, 3, 6, 9]
+  expect offsets_written_for("ab\ncd") == [0, 3, 6]
+}
+
+test "a byte order mark isn't counted" {
+  expect offsets_written_for("\u{feff}ab\ncd\n") == [0, 3, 6]
+}
+
+test "an empty file has just the offset 0" { expect offsets_written_for("") == [0] }
+
+test "given two arguments, it prints its usage and makes no file" {
+  io.save("in", "ab\n")
+  before = copy Fs.files
+  var log = FakeLog.new()
+  env = FakeEnv { arguments: ["in", "out"], trusts_arguments: true }
+  code = with Env = take env, Log = edit log { main() }
+  expect code == 1 and Fs.files == before
+  expect log.lines.any(line => line.contains("usage: offsets RECORDS OUTPUT CHECKPOINT"))
+}
+
+test "it makes no file if the records are missing, or aren't text" {
+  if each(false, true) { io.save("in", concat(["ab\n", [255]])) }
+  before = copy Fs.files
+  expect command("in", "out", "saved") == 1 and Fs.files == before
+}
+
 fn offsets_of(text: [u8]) -> List<u8> {
   var packed = List<u8>(), offset = 0
   packed.put_be64(0)

@@ -156,6 +156,17 @@ test "a limit only leaves out a scan's second passes, and its start isn't a piec
   expect run.jobs(limit: 1).map(described) == ["combine of(108) of(11)", "second [9, 2]"]
 }
 
+test "a scan's first jobs are its earliest that are due, whichever pass they're in" {
+  var run = Scan<Items<Int>, Int>.new("sums", items([5, 3, 9, 2, 4, 1]), :pieces(3), start: 100)
+  jobs = run.jobs(first: 2)
+  expect jobs.map(described) == ["first [5, 3]", "first [9, 2]"]
+
+  _ = run.accept(jobs[0].run(n => n, add))
+  expect run.jobs(first: 2).map(described) == ["first [9, 2]", "second [5, 3]"]
+  expect run.jobs(first: 9).map(described) == ["first [9, 2]", "second [5, 3]", "second [9, 2]"]
+  expect run.jobs(limit: 1, first: 9).map(described) == ["first [9, 2]", "second [5, 3]"]
+}
+
 test "at any point, a limit leaves out just the second passes of a scan's later pieces" (
   source: Erratic,
   start: Text?,

@@ -102,6 +102,17 @@ test "a fold gives the sequential answer" (numbers: List<u8>, policy: Policy, or
   expect reduction.finish() == numbers.map(n => "{n};").join("")
 }
 
+test "a fold's `empty` counts once for each piece" {
+  (pieces, expected) = each((1, 106), (4, 406))
+  var sum = Reduction<Range, Int>.new("sum", range(0, 4), :pieces(pieces))
+  var pending = sum.jobs()
+  while pending.pop() is some(job) {
+    pending.append(sum.accept(job.fold(100, (edit total, n) => total += n, add)))
+  }
+
+  expect sum.finish() == expected
+}
+
 fn add_counts(take left: [Int; 4], right: [Int; 4]) -> [Int; 4] {
   for bin in 0..4 { left[bin] += right[bin] }
   left

@@ -15,6 +15,16 @@ test "a late result is refused after a restart with more pieces" {
   expect sum.finish() == 4950
 }
 
+test "a result is accepted from a run with other items, if its name, size and pieces are the same" {
+  late = Reduction<Range, Int>.new("sum", range(0, 100), :pieces(2)).jobs()[0].run(n => n, add)
+  var sum = Reduction<Range, Int>.new("sum", range(100, 200), :pieces(2))
+  expect sum.accept(late) succeeds
+
+  var pending = sum.jobs()
+  while pending.pop() is some(job) { pending.append(sum.accept(job.run(n => n, add))) }
+  expect sum.finish() == 9950
+}
+
 type Length = Int where 0 <= it <= 12
 
 type SmallPolicy = Policy
