@@ -28,14 +28,8 @@ pub type Board<V: Owned> {
 }
   claim @slots.size == @plan.steps.size and are_users(@plan, @users)
   claim @open_count == @slots.count(slot => slot is :open)
-  // A result is never dropped while a job or the answer needs it.
-  claim every step, slot in @slots {
-    if slot is :spent {
-      step < @slots.size - @plan.answer_count
-        and every user in @users[step] { @slots[user] is not :open }
-    }
-  }
-  // It's dropped as soon as the last step that needs it is done.
+  // A result is dropped just when the last step that needs it is done. No step needs a part of the
+  // answer (Plan claims that), so one of those is never dropped.
   claim every step, slot in @slots {
     (slot is :spent)
       == (not @users[step].is_empty() and every user in @users[step] { @slots[user] is not :open })
