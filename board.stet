@@ -1,5 +1,8 @@
-// Keeps track of a plan as its results come in: which steps can run, which results are refused, and
+// Keeps track of a plan as its results come in: which steps are due, which results are refused, and
 // when a result is no longer needed. It never looks inside a result.
+//
+// A step is *released* once each step that it needs has a result, and is then *due* until it has
+// one of its own. A part of the answer is *ready* when it can be taken.
 //
 // A function with a `proved require` has to be `internal`, which is why this file sits beside its
 // callers. If it were `pub`, each user's release would have to prove the package again.
@@ -22,7 +25,7 @@ pub type Board<V: Owned> {
   pub readonly plan: Plan,
   users: List<List<Size>>,  // For each step, the steps that need its result.
   slots: List<Slot<V>>,
-  ready: StepSet,  // The steps that can run, so that a request needn't look at the others.
+  due: StepSet,  // Kept so that a request needn't look at the other steps.
   pub readonly open_count: Size,
   pub readonly parts_taken: Size,
 }
@@ -44,7 +47,7 @@ pub type Board<V: Owned> {
   claim @parts_taken <= @plan.answer_count and every step, slot in @slots {
     (slot is :taken) == (@plan.first_answer() <= step < @plan.first_answer() + @parts_taken)
   }
-  claim are_ready(@ready, @plan, @slots)
+  claim is_due_set(@due, @plan, @slots)
 
 pub fn Board.new(take run: RunId, take plan: Plan) -> Board<V> {
   claim result.run == old run and identical(result.plan, old plan) and result.parts_taken == 0
@@ -54,8 +57,8 @@ pub fn Board.new(take run: RunId, take plan: Plan) -> Board<V> {
   count = plan.steps.size
   users = users_of(plan)
   slots = List.filled_by(count, _ => Slot<V>.open)
-  ready = ready_set(plan, slots)
-  Board { run, plan, users, slots, ready, open_count: count, parts_taken: 0 }
+  due = due_set(plan, slots)
+  Board { run, plan, users, slots, due, open_count: count, parts_taken: 0 }
 }
 
 fn users_of(plan: Plan) -> List<List<Size>> {
@@ -79,12 +82,12 @@ fn users_of(plan: Plan) -> List<List<Size>> {
   users
 }
 
-fn ready_set<V: Owned>(plan: Plan, slots: [Slot<V>]) -> StepSet {
+fn due_set<V: Owned>(plan: Plan, slots: [Slot<V>]) -> StepSet {
   proved require slots.size == plan.steps.size
-  claim are_ready(result, plan, slots)
+  claim is_due_set(result, plan, slots)
   claim never panics
 
-  StepSet.of(List.filled_by(slots.size, step => is_ready(plan, slots, step)))
+  StepSet.of(List.filled_by(slots.size, step => is_due(plan, slots, step)))
 }
 
 pub fn Board.id(self, step: Size) -> JobId { JobId { run: @run, number: step } }
@@ -100,22 +103,22 @@ pub fn Board.progress(self) -> Progress {
 pub fn Board.is_done(self, step: Size) -> Bool { @slots[step] is not :open }
 
 // Whether a step has been released, and has no result yet.
-fn is_ready<V: Owned>(plan: Plan, slots: [Slot<V>], step: Size) -> Bool {
+fn is_due<V: Owned>(plan: Plan, slots: [Slot<V>], step: Size) -> Bool {
   proved require step < slots.size and slots.size == plan.steps.size
-  claim result == is_awaited(plan, slots, step)
+  claim result == counts_as_due(plan, slots, step)
   claim never panics
 
   slots[step] is :open and plan.steps[step].inputs().all(input => slots[input] is not :open)
 }
 
-// With a limit, this leaves out each part of the answer after the first `limit` that haven't been
-// taken. With `first`, it stops once it has that many steps.
-internal fn Board.ready_steps(self, limit: Int? = none, first: Int? = none) -> List<Size> {
+// Returns the due steps, in order. With a limit, it leaves out each part of the answer after the
+// first `limit` that haven't been taken. With `first`, it stops once it has that many steps.
+internal fn Board.due_steps(self, limit: Int? = none, first: Int? = none) -> List<Size> {
   proved require (limit else 1) >= 1 and (first else 1) >= 1
   claim is_rising(result) and result.size <= (first else result.size)
   claim every step: Size {
     result.has(step)
-      == (@awaits(step)
+      == (@is_due(step)
         and @is_within(limit, step)
         and not (first == result.size and step > result[result.size - 1]))
   }
@@ -125,7 +128,7 @@ internal fn Board.ready_steps(self, limit: Int? = none, first: Int? = none) -> L
     result.is_empty() == (@open_count == 0)
   }
 
-  proof if @slots.find_where(slot => slot is :open) is some(earliest) { prove @awaits(earliest) }
+  proof if @slots.find_where(slot => slot is :open) is some(earliest) { prove @is_due(earliest) }
   parts_left = @plan.answer_count - @parts_taken
   end = @next_part() + min(limit else parts_left, parts_left)
 
@@ -133,9 +136,9 @@ internal fn Board.ready_steps(self, limit: Int? = none, first: Int? = none) -> L
   for count in 0..(first else end) {
     invariant count <= start <= end and steps.size == count and start == (steps.last() else -1) + 1
     invariant is_rising(steps)
-      and every other: Size { steps.has(other) == (other < start and @awaits(other)) }
+      and every other: Size { steps.has(other) == (other < start and @is_due(other)) }
 
-    step = @ready.first_from(start) else break
+    step = @due.first_from(start) else break
     if step >= end { break }
     steps.push(step)
     start = step + 1
@@ -144,7 +147,7 @@ internal fn Board.ready_steps(self, limit: Int? = none, first: Int? = none) -> L
   steps
 }
 
-// Returns a result that's held, as each one that a ready step needs is.
+// Returns a result that's held, as each one that a due step needs is.
 internal fn Board.input(self, step: Size) -> read V {
   proved require @held(step) is not none
   claim @holds(step, result)
@@ -153,25 +156,25 @@ internal fn Board.input(self, step: Size) -> read V {
   value
 }
 
-// Returns the step that a result is for, if the board is waiting for that result.
-pub fn Board.awaited_step(self, id: JobId) -> Size fails Refusal {
-  claim succeeds == (id.run == @run and @awaits(id.number))
+// Returns the step that a result is for, if that step is due.
+pub fn Board.due_step_for(self, id: JobId) -> Size fails Refusal {
+  claim succeeds == (id.run == @run and @is_due(id.number))
   claim if succeeds { result == id.number }
   claim (fails :duplicate) == (id.run == @run and @has_result(id.number))
 
   if id.run != @run or not 0 <= id.number < @slots.size { fail :unknown }
   if @is_done(id.number) { fail :duplicate }
-  if not is_ready(@plan, @slots, id.number) { fail :unknown }
+  if not is_due(@plan, @slots, id.number) { fail :unknown }
   id.number
 }
 
-// Stores a ready step's result, and returns the steps that it releases.
+// Stores a due step's result, and returns the steps that it releases.
 internal fn Board.record(edit self, step: Size, take value: V) -> List<Size> {
-  proved require @awaits(step)
+  proved require @is_due(step)
   claim @follows(old self, step, old value)
   claim is_rising(result)
   claim every next: Size {
-    result.has(next) == (@awaits(next) and not (old self).awaits(next))
+    result.has(next) == (@is_due(next) and not (old self).is_due(next))
   }
 
   claim never panics
@@ -201,29 +204,31 @@ internal fn Board.record(edit self, step: Size, take value: V) -> List<Size> {
 
   // Only a step that needs this result can have been released by it.
   prove every next: Size {
-    if is_awaited(@plan, @slots, next) { (old self).awaits(next) != @plan.steps[next].needs(step) }
+    if counts_as_due(@plan, @slots, next) {
+      (old self).is_due(next) != @plan.steps[next].needs(step)
+    }
   }
 
   prove every next: Size {
     @users[step].has(next) == (next < @slots.size and @plan.steps[next].needs(step))
   }
 
-  released = ready_among(@plan, @slots, @users[step])
-  @ready.replace(step, released)
+  released = due_among(@plan, @slots, @users[step])
+  @due.replace(step, released)
   released
 }
 
-fn ready_among<V: Owned>(plan: Plan, slots: [Slot<V>], steps: [Size]) -> List<Size> {
+fn due_among<V: Owned>(plan: Plan, slots: [Slot<V>], steps: [Size]) -> List<Size> {
   proved require slots.size == plan.steps.size and is_rising(steps)
   proved require every step in steps { step < slots.size }
   claim is_rising(result)
   claim every step: Size {
-    result.has(step) == (steps.has(step) and is_awaited(plan, slots, step))
+    result.has(step) == (steps.has(step) and counts_as_due(plan, slots, step))
   }
 
   claim never panics
 
-  steps.filter(step => is_ready(plan, slots, step))
+  steps.filter(step => is_due(plan, slots, step))
 }
 
 // Removes and returns the next parts of the answer, up to the first one that has no result yet.

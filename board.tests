@@ -5,12 +5,12 @@ fn three_pieces() -> Board<Text> { Board.new(this_run, Plan.reduction(3)) }
 
 test "a step is released by the last result that it needs" {
   var board = three_pieces()
-  expect board.ready_steps() == [0, 1, 2]
+  expect board.due_steps() == [0, 1, 2]
   expect board.record(2, "c").is_empty() and board.record(1, "b").is_empty()
-  expect board.record(0, "a") == [3] and board.ready_steps() == [3]
+  expect board.record(0, "a") == [3] and board.due_steps() == [3]
   expect board.record(3, "ab") == [4]
   expect board.finish() fails Unfinished { jobs_left: 1 }
-  expect board.record(4, "abc").is_empty() and board.ready_steps().is_empty()
+  expect board.record(4, "abc").is_empty() and board.due_steps().is_empty()
   expect board.finish() == ["abc"]
 }
 
@@ -42,8 +42,8 @@ test "in any order, a board holds just the results that are needed, and counts t
   for turn in 0..plan.steps.size {
     expect board.finish() fails Unfinished { jobs_left } and jobs_left == left.size
 
-    ready = board.ready_steps()
-    step = ready[Int(picks.get(turn) else 0) % ready.size]
+    due = board.due_steps()
+    step = due[Int(picks.get(turn) else 0) % due.size]
     _ = board.record(step, step)
     left.retain(other => other != step)
     for done, slot in board.slots {
@@ -54,11 +54,11 @@ test "in any order, a board holds just the results that are needed, and counts t
   }
 }
 
-test "only a ready step of this run is awaited" {
+test "a result is only accepted for a due step of this run" {
   var board = three_pieces()
   _ = board.record(0, "a")
-  expect board.awaited_step(board.id(1)) == 1
-  expect board.awaited_step(board.id(0)) fails :duplicate
+  expect board.due_step_for(board.id(1)) == 1
+  expect board.due_step_for(board.id(0)) fails :duplicate
 
   other = each(
     RunId { ..this_run, name: "other" },
@@ -66,8 +66,8 @@ test "only a ready step of this run is awaited" {
     RunId { ..this_run, pieces_wanted: 4 },
   )
 
-  expect board.awaited_step(JobId { run: other, number: each(0, 1) }) fails :unknown
-  expect board.awaited_step(JobId { run: this_run, number: each(-1, 3, 4, 5) }) fails :unknown
+  expect board.due_step_for(JobId { run: other, number: each(0, 1) }) fails :unknown
+  expect board.due_step_for(JobId { run: this_run, number: each(-1, 3, 4, 5) }) fails :unknown
 }
 
 expect "{Refusal.duplicate}" == "the job's result was already accepted"

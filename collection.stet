@@ -60,12 +60,12 @@ pub fn Collection.jobs(
   first: Positive? = none,
 ) -> List<CollectJob<S>> {
   claim are_in_order(result.map(job => job.id))
-  claim result.all(job => @is_due(job) and is_allowed(@board, limit, job.id.number))
+  claim result.all(job => @is_due_job(job) and is_allowed(@board, limit, job.id.number))
   claim result.size <= (first else result.size)
 
   // An allowed job is only left out if as many as were wanted come before it.
   claim every step: Size {
-    if @board.awaits(step) and is_allowed(@board, limit, step) {
+    if @board.is_due(step) and is_allowed(@board, limit, step) {
       result.any(job => job.id.number == step)
         or (first == result.size and result.all(job => job.id.number < step))
     }
@@ -78,7 +78,7 @@ pub fn Collection.jobs(
 
   claim never panics
 
-  @board.ready_steps(limit, first).map(step => @job(step))
+  @board.due_steps(limit, first).map(step => @job(step))
 }
 
 // Accepts a job's result, which never unblocks another job. A refusal changes nothing.
@@ -86,7 +86,7 @@ pub fn Collection.accept(edit self, take done: JobResult<List<A>>) fails Refusal
   spec id = old done.id
   spec before = (old self).board
 
-  claim succeeds == (id.run == before.run and before.awaits(id.number))
+  claim succeeds == (id.run == before.run and before.is_due(id.number))
   claim (fails :duplicate) == (id.run == before.run and before.has_result(id.number))
   claim if fails {
     identical(self, old self)
@@ -97,7 +97,7 @@ pub fn Collection.accept(edit self, take done: JobResult<List<A>>) fails Refusal
   claim identical(@pieces, old @pieces)
   claim never panics
 
-  step = @board.awaited_step(done.id)
+  step = @board.due_step_for(done.id)
   _ = @board.record(step, take done.value)
 }
 
@@ -147,8 +147,8 @@ pub fn Collection.finish_in_parts(take self) -> List<List<A>> fails Unfinished {
 }
 
 fn Collection.job(self, step: Size) -> CollectJob<S> {
-  proved require @board.awaits(step)
-  claim result.id.number == step and @is_due(result)
+  proved require @board.is_due(step)
+  claim result.id.number == step and @is_due_job(result)
 
   CollectJob { id: @board.id(step), piece: @pieces[@board.plan.steps[step].start] }
 }
@@ -172,10 +172,10 @@ fn concatenated<A: Owned>(take parts: List<List<A>>) -> List<A> {
   whole
 }
 
-// The run is waiting for this job, and the job holds its own piece.
-internal spec fn Collection.is_due(self, job: CollectJob<S>) -> Bool {
+// The job is one of this run's that's due, and it holds its own piece.
+internal spec fn Collection.is_due_job(self, job: CollectJob<S>) -> Bool {
   job.id.run == @board.run
-    and @board.awaits(job.id.number)
+    and @board.is_due(job.id.number)
     and identical(job.piece, @pieces[job.id.number])
 }
 

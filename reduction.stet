@@ -54,15 +54,15 @@ pub fn Reduction.checkpoint(self) -> Checkpoint<A> {
 // Returns each job that has been released and has no result yet. It changes nothing, so it also
 // makes the jobs again if a worker lost them.
 pub fn Reduction.jobs(self) -> List<ReduceJob<S, A>> {
-  claim are_in_order(result.map(job => job.id)) and result.all(job => @is_due(job))
+  claim are_in_order(result.map(job => job.id)) and result.all(job => @is_due_job(job))
   claim every step: Size {
-    if @board.awaits(step) { result.any(job => job.id.number == step) }
+    if @board.is_due(step) { result.any(job => job.id.number == step) }
   }
 
   claim result.is_empty() == @is_finished()
   claim never panics
 
-  @board.ready_steps().map(step => @job(step))
+  @board.due_steps().map(step => @job(step))
 }
 
 // Accepts a job's result, and returns the jobs that it unblocks. A refusal changes nothing.
@@ -71,7 +71,7 @@ pub fn Reduction.accept(edit self, take done: JobResult<Total<A>>) -> List<Reduc
   spec id = old done.id
   spec before = (old self).board
 
-  claim succeeds == (id.run == before.run and before.awaits(id.number))
+  claim succeeds == (id.run == before.run and before.is_due(id.number))
   claim (fails :duplicate) == (id.run == before.run and before.has_result(id.number))
   claim if fails {
     identical(self, old self)
@@ -85,15 +85,15 @@ pub fn Reduction.accept(edit self, take done: JobResult<Total<A>>) -> List<Reduc
   // It returns each job that has just become due, once, and no other.
   claim if succeeds {
     are_in_order(result.map(job => job.id))
-      and result.all(job => @is_due(job) and not before.awaits(job.id.number))
+      and result.all(job => @is_due_job(job) and not before.is_due(job.id.number))
       and every next: Size {
-        if @board.awaits(next) and not before.awaits(next) {
+        if @board.is_due(next) and not before.is_due(next) {
           result.any(job => job.id.number == next)
         }
       }
   }
 
-  step = @board.awaited_step(done.id)
+  step = @board.due_step_for(done.id)
   released = @board.record(step, take done.value)
   released.map(next => @job(next))
 }
@@ -125,8 +125,8 @@ pub fn Reduction.finish(take self) -> A? fails Unfinished {
 }
 
 fn Reduction.job(self, step: Size) -> ReduceJob<S, A> {
-  proved require @board.awaits(step)
-  claim result.id.number == step and @is_due(result)
+  proved require @board.is_due(step)
+  claim result.id.number == step and @is_due_job(result)
 
   work: ReduceWork<S, A> = match @board.plan.steps[step].work {
     :total(piece) => :total(@pieces[piece])
@@ -173,10 +173,11 @@ pub fn ReduceJob.fold<S: Splittable, A: Owned + Copy, E>(
   JobResult { id: @id, value }
 }
 
-// The run is waiting for this job, and the job holds the piece or the results that its step names.
-internal spec fn Reduction.is_due(self, job: ReduceJob<S, A>) -> Bool {
+// The job is one of this run's that's due, and it holds the piece or the results that its step
+// names.
+internal spec fn Reduction.is_due_job(self, job: ReduceJob<S, A>) -> Bool {
   job.id.run == @board.run
-    and @board.awaits(job.id.number)
+    and @board.is_due(job.id.number)
     and match @board.plan.steps[job.id.number].work {
       :total(piece) => job.work is :total(given) and identical(given, @pieces[piece])
       :combine(left, right) => job.work is :combine(earlier, later)

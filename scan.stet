@@ -124,12 +124,12 @@ pub fn Scan.checkpoint(self) -> Checkpoint<A> {
 // it returns only that many, from the front, and doesn't spend time on making the rest.
 pub fn Scan.jobs(self, limit: Positive? = none, first: Positive? = none) -> List<ScanJob<S, A>> {
   claim are_in_order(result.map(job => job.id))
-  claim result.all(job => @is_due(job) and is_allowed(@board, limit, job.id.number))
+  claim result.all(job => @is_due_job(job) and is_allowed(@board, limit, job.id.number))
   claim result.size <= (first else result.size)
 
   // An allowed job is only left out if as many as were wanted come before it.
   claim every step: Size {
-    if @board.awaits(step) and is_allowed(@board, limit, step) {
+    if @board.is_due(step) and is_allowed(@board, limit, step) {
       result.any(job => job.id.number == step)
         or (first == result.size and result.all(job => job.id.number < step))
     }
@@ -142,7 +142,7 @@ pub fn Scan.jobs(self, limit: Positive? = none, first: Positive? = none) -> List
 
   claim never panics
 
-  @board.ready_steps(limit, first).map(step => @job(step))
+  @board.due_steps(limit, first).map(step => @job(step))
 }
 
 // Accepts a job's result, and returns the jobs that it unblocks. A refusal changes nothing.
@@ -153,7 +153,7 @@ pub fn Scan.accept(edit self, take done: JobResult<ScanValue<A>>) -> List<ScanJo
 
   claim succeeds
     == (id.run == before.run
-      and before.awaits(id.number)
+      and before.is_due(id.number)
       and (old done.value is :running(_)) == (before.plan.steps[id.number].work is :list(_, _)))
   claim (fails :duplicate) == (id.run == before.run and before.has_result(id.number))
   claim if fails {
@@ -169,15 +169,15 @@ pub fn Scan.accept(edit self, take done: JobResult<ScanValue<A>>) -> List<ScanJo
   // It returns each job that has just become due, once, and no other.
   claim if succeeds {
     are_in_order(result.map(job => job.id))
-      and result.all(job => @is_due(job) and not before.awaits(job.id.number))
+      and result.all(job => @is_due_job(job) and not before.is_due(job.id.number))
       and every next: Size {
-        if @board.awaits(next) and not before.awaits(next) {
+        if @board.is_due(next) and not before.is_due(next) {
           result.any(job => job.id.number == next)
         }
       }
   }
 
-  step = @board.awaited_step(done.id)
+  step = @board.due_step_for(done.id)
 
   // No job that this run released can have given a result of the other kind.
   if not done.value.suits(@board.plan.steps[step]) { fail :unknown }
@@ -279,8 +279,8 @@ fn ready_parts<A: Owned + Copy>(
 }
 
 fn Scan.job(self, step: Size) -> ScanJob<S, A> {
-  proved require @board.awaits(step)
-  claim result.id.number == step and @is_due(result)
+  proved require @board.is_due(step)
+  claim result.id.number == step and @is_due_job(result)
 
   work: ScanWork<S, A> = match @board.plan.steps[step].work {
     :total(piece) => :total(if piece == 0 { @start.total() } else { :empty }, @pieces[piece])
@@ -338,11 +338,11 @@ fn running_totals<S: Splittable, A: Owned + Copy, E>(
   totals
 }
 
-// The run is waiting for this job, and the job holds the piece and the results that its step names.
-// Only the first piece's jobs carry on from the start.
-internal spec fn Scan.is_due(self, job: ScanJob<S, A>) -> Bool {
+// The job is one of this run's that's due, and it holds the piece and the results that its step
+// names. Only the first piece's jobs carry on from the start.
+internal spec fn Scan.is_due_job(self, job: ScanJob<S, A>) -> Bool {
   job.id.run == @board.run
-    and @board.awaits(job.id.number)
+    and @board.is_due(job.id.number)
     and match @board.plan.steps[job.id.number].work {
       :total(piece) => job.work is :total(before, given)
         and identical(given, @pieces[piece])

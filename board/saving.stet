@@ -63,9 +63,9 @@ pub fn Board.restore(
     (slot is :open) == (marks[step] is :open) and (slot is :spent) == (marks[step] is :spent)
   }
 
-  ready = ready_set(plan, slots)
+  due = due_set(plan, slots)
   open_count = slots.count(slot => slot is :open)
-  Board { run, plan, users, slots, ready, open_count, parts_taken }
+  Board { run, plan, users, slots, due, open_count, parts_taken }
 }
 
 // Whether a run could have left a step with its mark, beside the marks that the others have.

@@ -12,10 +12,10 @@ pub spec fn Board.is_complete(self) -> Bool {
   every step in 0..@slots.size { @has_result(step) }
 }
 
-pub spec fn Board.awaits(self, step: Int) -> Bool { is_awaited(@plan, @slots, step) }
+pub spec fn Board.is_due(self, step: Int) -> Bool { counts_as_due(@plan, @slots, step) }
 
 // The step has no result yet, and each step that it needs has one.
-spec fn is_awaited<V: Owned>(plan: Plan, slots: [Slot<V>], step: Int) -> Bool {
+spec fn counts_as_due<V: Owned>(plan: Plan, slots: [Slot<V>], step: Int) -> Bool {
   require slots.size == plan.steps.size
 
   0 <= step < slots.size and slots[step] is :open and every input in 0..slots.size {
@@ -23,10 +23,10 @@ spec fn is_awaited<V: Owned>(plan: Plan, slots: [Slot<V>], step: Int) -> Bool {
   }
 }
 
-spec fn are_ready<V: Owned>(ready: StepSet, plan: Plan, slots: [Slot<V>]) -> Bool {
+spec fn is_due_set<V: Owned>(due: StepSet, plan: Plan, slots: [Slot<V>]) -> Bool {
   slots.size == plan.steps.size
-    and ready.flags().size == slots.size
-    and every step in 0..slots.size { ready.has(step) == is_awaited(plan, slots, step) }
+    and due.flags().size == slots.size
+    and every step in 0..slots.size { due.has(step) == counts_as_due(plan, slots, step) }
 }
 
 // The step doesn't give a part of the answer that's beyond the first `limit` untaken ones.

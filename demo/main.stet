@@ -13,7 +13,7 @@ fn add_histograms(take left: Histogram, right: Histogram) -> Histogram {
   left
 }
 
-// Runs all of the jobs that are ready on threads, and repeats that until there's an answer.
+// Runs all of the jobs that are due on threads, and repeats that until there's an answer.
 fn histogram(take pixels: List<u8>) -> Histogram {
   empty: Histogram = [0; shades]
   var run = Reduction<Items<u8>, Histogram>.new("histogram", items(pixels), :pieces(16))

@@ -15,7 +15,7 @@ pub proof fn saved_alike<V: Owned>(a: Board<V>, b: Board<V>, marks: [Mark], resu
   prove if a.parts_taken < b.parts_taken { b.slots[a.next_part()] is :taken }
   prove if b.parts_taken < a.parts_taken { a.slots[b.next_part()] is :taken }
 
-  same_steps_alike(a.ready, b.ready)
+  same_steps_alike(a.due, b.due)
 }
 
 proof fn rising_alike(a: [Size], b: [Size]) {

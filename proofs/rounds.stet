@@ -22,7 +22,7 @@ fn reduce_in_rounds<W: Worker>(worker: W, edit run: Reduction<W.Source, W.Value>
 
     for at, job in jobs {
       invariant run.board.open_count == first.board.open_count - at
-      invariant every later in at..jobs.size { run.board.awaits(jobs[later].id.number) }
+      invariant every later in at..jobs.size { run.board.is_due(jobs[later].id.number) }
       invariant if is_right { has_right_totals(worker, run) }
 
       done = run_reduce_job(worker, run, job)
@@ -53,7 +53,7 @@ fn scan_in_rounds<S: Splittable of Int>(start: Total<Int>, edit run: Scan<S, Int
 
     for at, job in jobs {
       invariant run.board.open_count == first.board.open_count - at
-      invariant every later in at..jobs.size { run.board.awaits(jobs[later].id.number) }
+      invariant every later in at..jobs.size { run.board.is_due(jobs[later].id.number) }
       invariant if is_right { has_right_values(start, run) }
 
       _ = run.accept(run_scan_job(job))
@@ -69,7 +69,7 @@ fn collect_the_rest<S: Splittable of Int>(edit run: Collection<S, Int>) {
 
   jobs = run.jobs()
   for at, job in jobs {
-    invariant every later in at..jobs.size { run.board.awaits(jobs[later].id.number) }
+    invariant every later in at..jobs.size { run.board.is_due(jobs[later].id.number) }
     invariant every step in 0..run.pieces.size {
       run.board.has_result(step) or jobs[at..].any(left => left.id.number == step)
     }

@@ -198,7 +198,7 @@ proof fn due_scan_job_is_right<S: Splittable of Int>(
   run: Scan<S, Int>,
   job: ScanJob<S, Int>,
 ) {
-  require is_associative(), has_right_values(start, run), run.is_due(job)
+  require is_associative(), has_right_values(start, run), run.is_due_job(job)
   claim is_right_scan_job(start, run, job)
 
   steps = run.board.plan.steps
