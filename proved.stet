@@ -75,7 +75,7 @@ spec fn is_associative() -> Bool {
 
 // What `fold` asks of its functions. Combining with `empty` changes nothing, and adding an item
 // gives the same before a combination as after it.
-spec fn suits_fold() -> Bool {
+spec fn meets_fold_conditions() -> Bool {
   every left: Tally {
     Folding.combine(left, Folding.empty()) == left and every right: Tally {
       every item: Int {
@@ -150,7 +150,7 @@ fn reduce<S: Splittable of Int>(source: S, policy: Policy, moves: [ReduceMove]) 
 fn fold<S: Splittable of Int>(source: S, policy: Policy, moves: [FoldMove]) -> Tally? {
   claim succeeds
     and result is some(tally)
-    and if suits_fold() { tally == sequential_fold(source.contents()) }
+    and if meets_fold_conditions() { tally == sequential_fold(source.contents()) }
   claim terminates
   claim never panics except ["deep recursion"]
 
@@ -184,11 +184,12 @@ fn reduce_by<W: Worker>(
 
   var run = Reduction<W.Source, W.Value>.new("run", source, policy)
   var released = run.jobs()
-  spec first = run
+  spec initial = run
   for move in moves {
-    invariant identical(run.pieces, first.pieces) and identical(run.board.plan, first.board.plan)
+    invariant identical(run.pieces, initial.pieces)
+      and identical(run.board.plan, initial.board.plan)
     invariant has_right_totals(worker, run)
-    invariant every job in released { is_right_reduce_job(worker, first, job) }
+    invariant every job in released { is_right_reduce_job(worker, initial, job) }
 
     due = match move {
       :run(pick) => {
@@ -206,7 +207,7 @@ fn reduce_by<W: Worker>(
     }
 
     prove has_right_totals(worker, run)
-    prove every job in due { is_right_reduce_job(worker, first, job) }
+    prove every job in due { is_right_reduce_job(worker, initial, job) }
     released.append(due)
   }
 
@@ -233,18 +234,18 @@ fn scan<S: Splittable of Int>(
   before = as_total(start)
   var run = Scan<S, Int>.new("run", source, policy, start)
   var released = run.jobs(), taken = List<Int>()
-  spec first = run
+  spec initial = run
   for move in moves {
     invariant run.values_taken == taken.size
     invariant if is_associative() { taken == taken_totals(before, run) }
     invariant if is_associative() {
       has_right_values(before, run)
-        and every job in released { is_right_scan_job(before, first, job) }
+        and every job in released { is_right_scan_job(before, initial, job) }
     }
 
     due = match move {
       :run(pick) => run.accept(run_scan_job(released.get(pick) else continue)) catch _ { continue }
-      :ask_again(limit, first_few) => run.jobs(limit, first_few)
+      :ask_again(limit, first) => run.jobs(limit, first)
       :stray(done) if run.jobs().any(job => job.id == done.id) => continue
       :stray(done) => run.accept(done) catch _ { continue }
       :take_ready => {
@@ -261,7 +262,7 @@ fn scan<S: Splittable of Int>(
 
     // A job that's made from right results is right, and stays so after they've been dropped.
     prove every job in due {
-      if is_associative() { is_right_scan_job(before, first, job) }
+      if is_associative() { is_right_scan_job(before, initial, job) }
     } by {
       due_scan_job_is_right(before, run, job)
     }

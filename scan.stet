@@ -14,7 +14,7 @@ pub type Scan<S: Splittable, A: Owned + Copy> {
   claim every number, step in @board.plan.steps {
     if @board.held(number) is some(value) { (value is :running(_)) == (step.work is :list(_, _)) }
   }
-  claim @start.suits(@board)
+  claim @start.agrees_with(@board)
   claim could_have_taken(@values_taken, @start.is_taken(), @board.parts_taken)
 
 pub type ScanStart<A> =
@@ -37,7 +37,7 @@ fn ScanStart.total<A: Owned + Copy>(self) -> Total<A> {
 }
 
 // A start is taken before any piece is, and is then kept for just as long as a job needs it.
-fn ScanStart.suits<A: Owned>(self, board: Board<ScanValue<A>>) -> Bool {
+fn ScanStart.agrees_with<A: Owned>(self, board: Board<ScanValue<A>>) -> Bool {
   board.plan.answer_count >= 1 and match self {
     :absent => true
     :ready(_) => board.parts_taken == 0
@@ -67,15 +67,17 @@ pub type ScanWork<S, A> =
 // A job whose work is `scan` gives running totals, and the others give one total.
 pub type ScanValue<A> = total(Total<A>) | running(List<A>)
 
-fn ScanValue.suits(self, step: Step) -> Bool { (self is :running(_)) == (step.work is :list(_, _)) }
+fn ScanValue.is_right_kind_for(self, step: Step) -> Bool {
+  (self is :running(_)) == (step.work is :list(_, _))
+}
 
 fn has_right_kinds<A: Owned>(board: Board<ScanValue<A>>) -> Bool {
   claim result == every number, step in board.plan.steps {
-    if board.held(number) is some(value) { value.suits(step) }
+    if board.held(number) is some(value) { value.is_right_kind_for(step) }
   }
 
   every number, step in board.plan.steps {
-    board.mark(number) is not :held or board.input(number).suits(step)
+    board.mark(number) is not :held or board.input(number).is_right_kind_for(step)
   }
 }
 
@@ -90,8 +92,8 @@ pub fn Scan.new(name: Str, take source: S, policy: Policy, take start: A? = none
 
   run = run_id(name, source, policy)
   pieces = split(source, policy)
-  first: ScanStart<A> = if take start is some(value) { :ready(value) } else { :absent }
-  Scan { start: first, board: Board.new(run, Plan.scan(pieces.size)), pieces, values_taken: 0 }
+  scan_start: ScanStart<A> = if take start is some(value) { :ready(value) } else { :absent }
+  Scan { start: scan_start, board: Board.new(run, Plan.scan(pieces.size)), pieces, values_taken: 0 }
 }
 
 // Returns the coordinator as it was when it gave this checkpoint, which holds its start.
@@ -108,7 +110,7 @@ pub fn Scan.resume(
 
   pieces = split(source, policy)
   board = Board.restore(run, Plan.scan(pieces.size), marks, results) else fail :damaged
-  if not has_right_kinds(board) or not start.suits(board) { fail :damaged }
+  if not has_right_kinds(board) or not start.agrees_with(board) { fail :damaged }
   if not could_have_taken(values_taken, start.is_taken(), board.parts_taken) { fail :damaged }
   Scan { start, pieces, board, values_taken }
 }
@@ -180,7 +182,7 @@ pub fn Scan.accept(edit self, take done: JobResult<ScanValue<A>>) -> List<ScanJo
   step = @board.due_step_for(done.id)
 
   // No job that this run released can have given a result of the other kind.
-  if not done.value.suits(@board.plan.steps[step]) { fail :unknown }
+  if not done.value.is_right_kind_for(@board.plan.steps[step]) { fail :unknown }
 
   released = @board.record(step, take done.value)
   if @start is :taken(_) and not needs_start(@board) { @start = :spent }
@@ -324,10 +326,10 @@ fn running_totals<S: Splittable, A: Owned + Copy, E>(
   combine: pure fn(take A, A) -> A fails E,
 ) -> List<A> fails E {
   var totals = List<A>(), total = before
-  spec first = total
+  spec initial = total
   piece.each(item => {
     // `total` repeats the last of `totals`, since reading that back would slow the loop by half.
-    invariant identical(total, if totals.last() is some(latest) { :of(latest) } else { first })
+    invariant identical(total, if totals.last() is some(latest) { :of(latest) } else { initial })
 
     value = select(item) else return
     next = replace(edit total, :empty).followed_by(value, combine)

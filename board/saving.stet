@@ -73,7 +73,7 @@ fn is_possible(plan: Plan, users: [List<Size>], marks: [Mark], step: Size) -> Bo
   proved require are_users(plan, users) and step < marks.size and marks.size == plan.steps.size
   claim result == could_leave(plan, marks, step)
 
-  first = plan.first_answer()
+  first_answer = plan.first_answer()
   was_released = plan.steps[step].inputs().all(input => marks[input] is not :open)
 
   // A result that no step uses is a part of the answer.
@@ -82,23 +82,26 @@ fn is_possible(plan: Plan, users: [List<Size>], marks: [Mark], step: Size) -> Bo
     :open => true
     :held => was_released and is_needed
     :spent => was_released and not is_needed
-    :taken => was_released and (step == first or (step > first and marks[step - 1] is :taken))
+    :taken =>
+      was_released and (step == first_answer or (step > first_answer and marks[step - 1] is :taken))
   }
 }
 
-// Counts the parts of the answer that have been taken, which begin at step `first`.
-fn count_taken(marks: [Mark], first: Size) -> Size {
-  proved require first <= marks.size and every step, mark in marks {
+// Counts the parts of the answer that have been taken, which begin at step `first_answer`.
+fn count_taken(marks: [Mark], first_answer: Size) -> Size {
+  proved require first_answer <= marks.size and every step, mark in marks {
     if mark is :taken {
-      step == first or (step > first and marks[step - 1] is :taken)
+      step == first_answer or (step > first_answer and marks[step - 1] is :taken)
     }
   }
 
-  claim first + result <= marks.size
-  claim every step, mark in marks { (mark is :taken) == (first <= step < first + result) }
+  claim first_answer + result <= marks.size
+  claim every step, mark in marks {
+    (mark is :taken) == (first_answer <= step < first_answer + result)
+  }
 
   var count = 0
-  for step in first..marks.size {
+  for step in first_answer..marks.size {
     if marks[step] is :taken { count += 1 }
   }
 

@@ -103,13 +103,13 @@ spec fn could_leave(plan: Plan, marks: [Mark], step: Int) -> Bool {
   require 0 <= step < marks.size and marks.size == plan.steps.size
 
   if marks[step] is :open { return true }
-  first = plan.first_answer()
+  first_answer = plan.first_answer()
   is_used = any user in 0..marks.size { plan.steps[user].needs(step) }
   is_wanted = any user in 0..marks.size { plan.steps[user].needs(step) and marks[user] is :open }
   is_early = any input in 0..marks.size { plan.steps[step].needs(input) and marks[input] is :open }
   not is_early
     and if marks[step] is :taken {
-      step >= first and (step == first or marks[step - 1] is :taken)
+      step >= first_answer and (step == first_answer or marks[step - 1] is :taken)
     } else {
       (marks[step] is :spent) == (is_used and not is_wanted)
     }

@@ -227,12 +227,16 @@ pub spec fn Plan.is_collection(self, piece_count: Int) -> Bool {
 
 // The answer lists each piece, in order, and each one after the first carries on from a total.
 pub spec fn Plan.is_scan(self, piece_count: Int) -> Bool {
-  first = @steps.size - piece_count
+  total_count = @steps.size - piece_count
   @answer_count == piece_count
     and 1 <= piece_count <= @steps.size <= 4 * piece_count
     and stay_within(@steps, piece_count - 1)
     and every number, step in @steps {
-      if number < first { step.work is not :list(_, _) } else { scans(step, number - first, first) }
+      if number < total_count {
+        step.work is not :list(_, _)
+      } else {
+        scans(step, number - total_count, total_count)
+      }
     }
 }
 

@@ -1,8 +1,8 @@
 test "after any changes, the next step is the one that a search of every flag finds" (
-  first: List<Bool>,
+  initial: List<Bool>,
   changes: List<(u8, Bool)>,
 ) {
-  var flags = copy first, set = StepSet.of(first)
+  var flags = copy initial, set = StepSet.of(initial)
   for (at, flag) in changes {
     if flags.is_empty() { break }
     step = Int(at) % flags.size

@@ -15,13 +15,13 @@ fn reduce_in_rounds<W: Worker>(worker: W, edit run: Reduction<W.Source, W.Value>
     decreases run.board.open_count
 
     jobs = run.jobs()
-    spec first = run
+    spec before = run
     prove every job in jobs {
-      if is_right { is_right_reduce_job(worker, first, job) }
+      if is_right { is_right_reduce_job(worker, before, job) }
     }
 
     for at, job in jobs {
-      invariant run.board.open_count == first.board.open_count - at
+      invariant run.board.open_count == before.board.open_count - at
       invariant every later in at..jobs.size { run.board.is_due(jobs[later].id.number) }
       invariant if is_right { has_right_totals(worker, run) }
 
@@ -44,15 +44,15 @@ fn scan_in_rounds<S: Splittable of Int>(start: Total<Int>, edit run: Scan<S, Int
     decreases run.board.open_count
 
     jobs = run.jobs()
-    spec first = run
+    spec before = run
     prove every job in jobs {
-      if is_right { is_right_scan_job(start, first, job) }
+      if is_right { is_right_scan_job(start, before, job) }
     } by {
       due_scan_job_is_right(start, run, job)
     }
 
     for at, job in jobs {
-      invariant run.board.open_count == first.board.open_count - at
+      invariant run.board.open_count == before.board.open_count - at
       invariant every later in at..jobs.size { run.board.is_due(jobs[later].id.number) }
       invariant if is_right { has_right_values(start, run) }
 

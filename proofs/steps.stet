@@ -123,9 +123,9 @@ fn run_reduce_job<W: Worker>(
 spec fn sides_of<S: Splittable of Int>(pieces: [S], steps: [Step], number: Int) -> Sides<S> {
   if steps.get(number) is some(step)
       and step.work is :combine(left, _)
-      and steps.get(left) is some(first)
-      and step.start <= first.end <= step.end <= pieces.size {
-    Sides { front: pieces[step.start..first.end], back: pieces[first.end..step.end] }
+      and steps.get(left) is some(left_step)
+      and step.start <= left_step.end <= step.end <= pieces.size {
+    Sides { front: pieces[step.start..left_step.end], back: pieces[left_step.end..step.end] }
   } else {
     Sides { front: [], back: [] }
   }

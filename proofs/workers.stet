@@ -69,11 +69,11 @@ Folder<S: Splittable of Int> is Worker {
   Value = Tally
 
   spec fn is_right(self, total: Total<Tally>, items: [Int]) -> Bool {
-    total is :of(tally) and if suits_fold() { tally == sequential_fold(items) }
+    total is :of(tally) and if meets_fold_conditions() { tally == sequential_fold(items) }
   }
 
   fn run(self, job: ReduceJob<S, Tally>, sides: ProofOnly<Sides<S>>) -> JobResult<Total<Tally>> {
-    proof if suits_fold() {
+    proof if meets_fold_conditions() {
       folds_join(contents_of(sides.front), contents_of(sides.back))
     }
 
@@ -86,7 +86,7 @@ Folder<S: Splittable of Int> is Worker {
 }
 
 proof fn folds_join(front: [Int], back: [Int]) {
-  require suits_fold()
+  require meets_fold_conditions()
   claim Folding.combine(sequential_fold(front), sequential_fold(back))
     == sequential_fold(front + back)
 

@@ -12,8 +12,8 @@ data Affine { scale: u64, shift: u64 }
 
 fn affine(n: Int) -> Affine { Affine { scale: u64(2 * n + 3), shift: u64(n * n) } }
 
-fn compose(first: Affine, then: Affine) -> Affine {
-  Affine { scale: then.scale *% first.scale, shift: then.scale *% first.shift +% then.shift }
+fn compose(earlier: Affine, later: Affine) -> Affine {
+  Affine { scale: later.scale *% earlier.scale, shift: later.scale *% earlier.shift +% later.shift }
 }
 
 fn main() {

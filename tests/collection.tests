@@ -42,24 +42,24 @@ test "stages chain inside one function, and one run's answer is the next one's s
 
 test "a duplicate or unknown result is refused, and the answer is still right" {
   var squares = Collection<Range, Int>.new("squares", range(1, 5), :pieces(2))
-  [first, second] = squares.jobs() else panic("there are two pieces")
-  squares.accept(second.run(n => n * n))
+  [front, back] = squares.jobs() else panic("there are two pieces")
+  squares.accept(back.run(n => n * n))
 
-  expect squares.accept(JobResult { id: second.id, value: [99] }) fails :duplicate
+  expect squares.accept(JobResult { id: back.id, value: [99] }) fails :duplicate
   expect squares.accept(JobResult {
-    id: JobId { ..first.id, run: RunId { ..first.id.run, name: "other" } },
+    id: JobId { ..front.id, run: RunId { ..front.id.run, name: "other" } },
     value: [99],
   }) fails :unknown
 
   expect squares.accept(JobResult {
-    id: JobId { ..first.id, number: each(-1, 2) },
+    id: JobId { ..front.id, number: each(-1, 2) },
     value: [99],
   }) fails :unknown
 
-  expect squares.jobs() == [first] and not squares.is_finished()
+  expect squares.jobs() == [front] and not squares.is_finished()
   expect squares.finish() fails Unfinished { jobs_left: 1 }
 
-  squares.accept(first.run(n => n * n))
+  squares.accept(front.run(n => n * n))
   expect squares.is_finished() and squares.finish() == [1, 4, 9, 16]
   expect squares.finish_in_parts() == [[1, 4], [9, 16]]
 }

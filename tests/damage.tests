@@ -10,11 +10,11 @@ fn add(a: Int, b: Int) -> Int { a + b }
 
 // Returns the checkpoint of each state that some moves lead to.
 fn reachable<Run: Owned>(
-  take first: Run,
+  take initial: Run,
   save: fn(Run) -> Checkpoint<Int>,
   moves: fn(Run) -> List<Run>,
 ) -> List<Checkpoint<Int>> {
-  var found = List<Checkpoint<Int>>(), pending: List<Run> = [first]
+  var found = List<Checkpoint<Int>>(), pending: List<Run> = [initial]
   while pending.pop() is some(run) {
     if found.has(save(run)) { continue }
     found.push(save(run))
@@ -62,9 +62,9 @@ fn expect_verdicts(
 
 test "a collection resumes from just the states that it can reach" {
   source = range(0, each(1..=4))
-  first = Collection<Range, Int>.new("run", source, :piece_size(1))
+  initial = Collection<Range, Int>.new("run", source, :piece_size(1))
   states = reachable(
-    first,
+    initial,
     run => run.checkpoint(),
     run => {
       run.jobs().map(job => after(run, (edit next) => next.accept(job.run(zero))))
@@ -72,7 +72,7 @@ test "a collection resumes from just the states that it can reach" {
     },
   )
 
-  for marks in all_marks(first.progress().job_count) {
+  for marks in all_marks(initial.progress().job_count) {
     for held_count in 0..=marks.size + 1 {
       offered = Checkpoint { ..states[0], marks, held: :collection(List.filled(held_count, [0])) }
       expect_verdicts(states, offered, saved => {
@@ -84,16 +84,16 @@ test "a collection resumes from just the states that it can reach" {
 
 test "a reduction resumes from just the states that it can reach" {
   source = range(0, each(1..=4))
-  first = Reduction<Range, Int>.new("run", source, :piece_size(1))
+  initial = Reduction<Range, Int>.new("run", source, :piece_size(1))
   states = reachable(
-    first,
+    initial,
     run => run.checkpoint(),
     run => {
       run.jobs().map(job => after(run, (edit next) => { _ = next.accept(job.run(zero, add)) }))
     },
   )
 
-  for marks in all_marks(first.progress().job_count) {
+  for marks in all_marks(initial.progress().job_count) {
     held_count = marks.count(mark => mark == :held)
     offered = Checkpoint { ..states[0], marks, held: :reduction(List.filled(held_count, :of(0))) }
     expect_verdicts(states, offered, saved => {
@@ -103,9 +103,9 @@ test "a reduction resumes from just the states that it can reach" {
 }
 
 fn scan_states(source: Range, start: Int?) -> List<Checkpoint<Int>> {
-  first = Scan<Range, Int>.new("run", source, :piece_size(1), start)
+  initial = Scan<Range, Int>.new("run", source, :piece_size(1), start)
   reachable(
-    first,
+    initial,
     run => run.checkpoint(),
     run => {
       run.jobs().map(job => after(run, (edit next) => { _ = next.accept(job.run(zero, add)) }))

@@ -46,8 +46,8 @@ fn Fault.seen_in_combination(self, right: Total<Value>) -> List<Int> {
 
 // Expects a job to fail at the first of these items that reaches the limit, and only then.
 fn Fault.expect_outcome<R: Owned>(self, seen: [Int], run: fn() -> R fails Broken) {
-  if seen.first_where(item => item >= @limit) is some(first) {
-    expect run() fails Broken { item } and item == first
+  if seen.first_where(item => item >= @limit) is some(expected) {
+    expect run() fails Broken { item } and item == expected
   } else {
     expect run() succeeds
   }

@@ -140,11 +140,11 @@ fn described(job: ScanJob<Items<Int>, Int>) -> Text {
 
 test "a limit only leaves out a scan's second passes, and its start isn't a piece" {
   var run = Scan<Items<Int>, Int>.new("sums", items([5, 3, 9, 2, 4, 1]), :pieces(3), start: 100)
-  first = run.jobs(limit: 1)
-  expect first.map(described) == ["first [5, 3]", "first [9, 2]", "second [5, 3]"]
-  expect run.take_ready() == [100] and run.jobs(limit: 1) == first
+  given = run.jobs(limit: 1)
+  expect given.map(described) == ["first [5, 3]", "first [9, 2]", "second [5, 3]"]
+  expect run.take_ready() == [100] and run.jobs(limit: 1) == given
 
-  results = first.map(job => job.run(n => n, add))
+  results = given.map(job => job.run(n => n, add))
   expect run.accept(results[0]).map(described) == ["second [9, 2]"]
   _ = run.accept(results[1])
   expect run.jobs(limit: 1).map(described) == ["combine of(108) of(11)", "second [5, 3]"]

@@ -60,24 +60,24 @@ test "a sum of floats doesn't depend on the order in which jobs finish" (schedul
 
 test "a duplicate or unknown result is refused, and the answer is still right" {
   var sum = Reduction<Range, Int>.new("sum", range(1, 5), :pieces(2))
-  [first, second] = sum.jobs() else panic("there are two pieces")
-  expect sum.accept(first.run(n => n, add)).is_empty()
+  [front, back] = sum.jobs() else panic("there are two pieces")
+  expect sum.accept(front.run(n => n, add)).is_empty()
 
-  expect sum.accept(JobResult { id: first.id, value: :of(99) }) fails :duplicate
+  expect sum.accept(JobResult { id: front.id, value: :of(99) }) fails :duplicate
   expect sum.accept(JobResult {
-    id: JobId { ..second.id, run: RunId { ..second.id.run, name: "other" } },
+    id: JobId { ..back.id, run: RunId { ..back.id.run, name: "other" } },
     value: :of(99),
   }) fails :unknown
 
   expect sum.accept(JobResult {
-    id: JobId { ..second.id, number: each(-1, 2, 3) },
+    id: JobId { ..back.id, number: each(-1, 2, 3) },
     value: :of(99),
   }) fails :unknown
 
-  expect sum.jobs() == [second] and not sum.is_finished()
+  expect sum.jobs() == [back] and not sum.is_finished()
   expect sum.finish() fails splitjobs.Unfinished { jobs_left: 2 }
 
-  [last] = sum.accept(second.run(n => n, add)) else panic("the combination is released")
+  [last] = sum.accept(back.run(n => n, add)) else panic("the combination is released")
   expect sum.accept(last.run(n => n, add)).is_empty() and sum.is_finished()
   expect sum.accept(last.run(n => n, add)) fails :duplicate
   expect sum.finish() == 10

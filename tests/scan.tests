@@ -26,7 +26,7 @@ fn scanned<S: Splittable, A: Owned + Copy>(
 
 fn sequential(start: Text?, numbers: [u8]) -> List<Text> {
   var labels = numbers.filter_map(label_unless_third)
-  if start is some(first) { labels.insert(0, first) }
+  if start is some(label) { labels.insert(0, label) }
   List.filled_by(labels.size, last => labels[..last + 1].join(""))
 }
 
@@ -149,15 +149,15 @@ test "a scan visits no item more than twice, however it's cut" with Counted = Ad
 }
 
 test "a new coordinator catches up from an earlier one's results" (order: List<u8>) {
-  var first = Scan<Range, Int>.new("sums", range(0, 20), :pieces(5))
-  var second = Scan<Range, Int>.new("sums", range(0, 20), :pieces(5))
-  var pending = first.jobs(), schedule = copy order
+  var earlier = Scan<Range, Int>.new("sums", range(0, 20), :pieces(5))
+  var later = Scan<Range, Int>.new("sums", range(0, 20), :pieces(5))
+  var pending = earlier.jobs(), schedule = copy order
   while pick(edit pending, edit schedule) is some(job) {
     done = job.run(n => n, add)
-    unblocked = first.accept(done)
-    expect second.accept(done) == unblocked
+    unblocked = earlier.accept(done)
+    expect later.accept(done) == unblocked
     pending.append(unblocked)
   }
 
-  expect second.finish() == first.finish()
+  expect later.finish() == earlier.finish()
 }
