@@ -1,18 +1,11 @@
 // A run can be saved at any point, and resumed. Pieces are counted from 1 here.
-import bytes { Anywhere, Bytes }
-import json { Json }
+import json
 import splitjobs {
   BadCheckpoint, Checkpoint, Collection, Items, Policy, Progress, Range, Reduction, Scan, items,
   range,
 }
-import ./helpers { Erratic, joined, label_unless_third, pick }
-
-fn through_json<A: Json + Owned>(saved: Checkpoint<A>) -> Checkpoint<A> {
-  json.try_decode<Checkpoint<A>>(json.encode(saved)) else panic("a checkpoint reads back")
-}
-
-fn through_bytes<A: Bytes<Anywhere> + Owned>(saved: Checkpoint<A>) -> Checkpoint<A> {
-  bytes.try_decode<Checkpoint<A>>(bytes.encode(saved)) else panic("a checkpoint reads back")
+import ./helpers {
+  Erratic, add, joined, label_unless_third, pick, square, through_bytes, through_json,
 }
 
 type Joining = Reduction<Items<Text>, Text>
@@ -93,7 +86,7 @@ test "a reduction that's resumed after each result acts like one that never was"
 
 test "a resumed collection gives the values again that were taken after it was saved" {
   var lost = Collection<Range, Int>.new("squares", range(0, 10), :pieces(5))
-  results = lost.jobs().map(job => job.run(n => some(n * n)))
+  results = lost.jobs().map(job => job.run(square))
   for piece in [2, 4, 1] { lost.accept(results[piece - 1]) }
   expect lost.take_ready() == [0, 1, 4, 9]
   saved = lost.checkpoint()
@@ -130,8 +123,6 @@ test "a collection that's resumed after each result acts like one that never was
 
   expect resumed.finish_in_parts() == steady.finish_in_parts()
 }
-
-fn add(a: Int, b: Int) -> Int { a + b }
 
 test "a scan's start is taken once, and its jobs carry on from it after a restart" {
   sizes = items([5, 3, 9, 2, 4, 1])

@@ -4,9 +4,9 @@
 import splitjobs {
   BadCheckpoint, Checkpoint, Collection, Mark, Range, Reduction, Scan, ScanStart, ScanValue, range,
 }
+import ./helpers { add }
 
 fn zero(_item: Int) -> Int? { 0 }
-fn add(a: Int, b: Int) -> Int { a + b }
 
 // Returns the checkpoint of each state that some moves lead to.
 fn reachable<Run: Owned>(

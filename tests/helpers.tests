@@ -1,4 +1,14 @@
-import splitjobs { Count, Splittable }
+// What the tests in this folder share.
+import bytes { Anywhere, Bytes }
+import json { Json }
+import splitjobs { Checkpoint, Count, Splittable }
+
+pub fn add(a: Int, b: Int) -> Int { a + b }
+pub fn square(n: Int) -> Int? { n * n }
+
+pub fn even(n: Int) -> Int? {
+  if n % 2 == 0 { n } else { none }
+}
 
 pub fn listed<S: Splittable of Copy + Owned>(source: S) -> List<S.Item> {
   var visited = List<S.Item>()
@@ -40,3 +50,16 @@ pub fn label_unless_third(number: u8) -> Text? {
 }
 
 pub fn joined(left: Text, right: Text) -> Text { left + right }
+
+// The sequential answer of a scan by `joined`.
+pub fn running_joins(labels: [Text]) -> List<Text> {
+  List.filled_by(labels.size, last => labels[..last + 1].join(""))
+}
+
+pub fn through_json<A: Json + Owned>(saved: Checkpoint<A>) -> Checkpoint<A> {
+  json.try_decode<Checkpoint<A>>(json.encode(saved)) else panic("a checkpoint reads back")
+}
+
+pub fn through_bytes<A: Bytes<Anywhere> + Owned>(saved: Checkpoint<A>) -> Checkpoint<A> {
+  bytes.try_decode<Checkpoint<A>>(bytes.encode(saved)) else panic("a checkpoint reads back")
+}

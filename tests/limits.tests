@@ -1,17 +1,11 @@
 // A request for jobs can be limited to the first few pieces that haven't been taken. Pieces are
 // counted from 1 here.
-import bytes
 import splitjobs {
-  Checkpoint, Collection, Items, Policy, Positive, Progress, Range, Scan, ScanJob, Splittable,
-  items, range, split,
+  Collection, Items, Policy, Positive, Progress, Range, Scan, ScanJob, Splittable, items, range,
+  split,
 }
-import ./helpers { Erratic, joined, label_unless_third, listed, pick }
-
-fn square(n: Int) -> Int? { n * n }
-fn add(a: Int, b: Int) -> Int { a + b }
-
-fn even(n: Int) -> Int? {
-  if n % 2 == 0 { n } else { none }
+import ./helpers {
+  Erratic, add, even, joined, label_unless_third, listed, pick, square, through_bytes,
 }
 
 fn squares() -> Collection<Range, Int> { Collection.new("squares", range(0, 10), :pieces(5)) }
@@ -38,8 +32,7 @@ test "a piece counts until it's taken, and a resumed run counts from the same pi
   expect pieces_given(run, 1) == [3] and pieces_given(run, 2) == [3, 4]
   expect pieces_given(run, Int.max_value()) == [3, 4, 5]
 
-  saved = bytes.try_decode<Checkpoint<Int>>(bytes.encode(run.checkpoint())) else panic("it reads")
-  run = Collection.resume("squares", range(0, 10), :pieces(5), saved)
+  run = Collection.resume("squares", range(0, 10), :pieces(5), through_bytes(run.checkpoint()))
   expect pieces_given(run, 2) == [3, 4]
 
   for piece in [3, 4, 5] { run.accept(results[piece - 1]) }

@@ -1,7 +1,5 @@
 import splitjobs { Collection, Progress, Range, Reduction, Scan, range }
-import ./helpers { pick }
-
-fn add(a: Int, b: Int) -> Int { a + b }
+import ./helpers { add, pick }
 
 test "a collection counts the results that it accepts, and not those that it refuses" {
   var run = Collection<Range, Int>.new("run", range(0, 10), :pieces(5))

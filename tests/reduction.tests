@@ -2,9 +2,7 @@ import parallel
 import splitjobs {
   Items, JobId, JobResult, Policy, Range, Reduction, RunId, Splittable, items, range,
 }
-import ./helpers { Erratic, joined, label_unless_third, pick }
-
-fn add(a: Int, b: Int) -> Int { a + b }
+import ./helpers { Erratic, add, joined, label_unless_third, pick }
 
 // Runs each job when the schedule picks it, and uses only the jobs that `accept` releases.
 fn reduced<S: Splittable, A: Owned + Copy>(

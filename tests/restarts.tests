@@ -1,9 +1,7 @@
 // A coordinator that's started again keeps its run's name, and may still be sent the results of the
 // earlier one's jobs.
 import splitjobs { Collection, Policy, Range, Reduction, Scan, range }
-import ./helpers { Erratic, joined, listed }
-
-fn add(a: Int, b: Int) -> Int { a + b }
+import ./helpers { Erratic, add, joined, listed, running_joins }
 
 test "a late result is refused after a restart with more pieces" {
   late = Reduction<Range, Int>.new("sum", range(0, 100), :pieces(2)).jobs()[0].run(n => n, add)
@@ -78,8 +76,7 @@ test "a scan's answer is right, whatever run came before it" (earlier: Setup, no
 
   pending = run.jobs()
   while pending.pop() is some(job) { pending.append(run.accept(job.run(label, joined))) }
-  labels = now.numbers().filter_map(label)
-  expect run.finish() == List.filled_by(labels.size, last => labels[..last + 1].join(""))
+  expect run.finish() == running_joins(now.numbers().filter_map(label))
 }
 
 // Two policies can give this source the same number of pieces, and cut it in different places.

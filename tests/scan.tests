@@ -2,9 +2,7 @@ import parallel
 import splitjobs {
   Items, JobId, JobResult, Policy, Range, RunId, Scan, Splittable, Unfinished, items, range,
 }
-import ./helpers { Erratic, joined, label_unless_third, pick }
-
-fn add(a: Int, b: Int) -> Int { a + b }
+import ./helpers { Erratic, add, joined, label_unless_third, pick, running_joins }
 
 // Runs each job when the schedule picks it, and uses only the jobs that `accept` releases.
 fn scanned<S: Splittable, A: Owned + Copy>(
@@ -27,7 +25,7 @@ fn scanned<S: Splittable, A: Owned + Copy>(
 fn sequential(start: Text?, numbers: [u8]) -> List<Text> {
   var labels = numbers.filter_map(label_unless_third)
   if start is some(label) { labels.insert(0, label) }
-  List.filled_by(labels.size, last => labels[..last + 1].join(""))
+  running_joins(labels)
 }
 
 test "a start of 0 turns sizes into offsets" {

@@ -2,10 +2,7 @@
 import splitjobs {
   Collection, Items, Policy, Progress, Range, Scan, Unfinished, items, range, split,
 }
-import ./helpers { Erratic, joined, label_unless_third, listed, pick }
-
-fn square(n: Int) -> Int? { n * n }
-fn add(a: Int, b: Int) -> Int { a + b }
+import ./helpers { Erratic, add, even, joined, label_unless_third, listed, pick, square }
 
 test "a collection's values are ready up to the first piece that's missing" {
   var run = Collection<Range, Int>.new("squares", range(0, 10), :pieces(5))
@@ -27,7 +24,7 @@ test "a collection's values are ready up to the first piece that's missing" {
 
 test "a piece with no values holds nothing up" {
   var run = Collection<Items<Int>, Int>.new("even", items([1, 3, 4, 5, 7, 9, 6, 8]), :pieces(4))
-  results = run.jobs().map(job => job.run(n => if n % 2 == 0 { some(n) } else { none }))
+  results = run.jobs().map(job => job.run(even))
   for piece in [1, 2, 4] { run.accept(results[piece - 1]) }
   expect run.take_ready() == [4]
 

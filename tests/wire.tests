@@ -5,7 +5,7 @@ import splitjobs {
   CollectJob, Collection, Items, JobId, JobResult, Policy, Range, ReduceJob, Reduction, RunId, Scan,
   ScanJob, ScanValue, Total, items, range,
 }
-import ./helpers { joined, label_unless_third }
+import ./helpers { joined, label_unless_third, running_joins }
 
 test "a job holds only its own piece" {
   scan = Scan<Items<Int>, Int>.new("offsets", items([5, 3, 9, 4]), :pieces(2), start: 0)
@@ -39,8 +39,7 @@ test "a scan's jobs and results go through JSON" (numbers: List<u8>, policy: Pol
     )
   }
 
-  labels = numbers.filter_map(label_unless_third)
-  expect scan.finish() == List.filled_by(labels.size, last => labels[..last + 1].join(""))
+  expect scan.finish() == running_joins(numbers.filter_map(label_unless_third))
 }
 
 test "a collection's jobs and results go through bytes" (numbers: List<u8>, policy: Policy) {
