@@ -1,10 +1,9 @@
 // Runs a million items in a hundred thousand pieces, and finishes the jobs in a random order.
 import random
 import splitjobs { Range, Reduction, Scan, range }
+import ./helpers { check_answer }
 
 const size = 1_000_000
-
-data Mismatch { name: Text }
 
 // The function x => scale * x + shift, modulo 2^64. Composing these is associative, and isn't
 // commutative.
@@ -28,7 +27,7 @@ fn main() {
     reduce_jobs.append(reduction.accept(job.run(n => affine(n), compose)))
   }
 
-  if reduction.finish() != expected[size - 1] { fail Mismatch { name: "reduction" } }
+  check_answer("reduction", reduction.finish() == expected[size - 1])
 
   var scan = Scan<Range, Affine>.new("scan", range(0, size), :piece_size(10))
   var scan_jobs = scan.jobs()
@@ -37,5 +36,5 @@ fn main() {
     scan_jobs.append(scan.accept(job.run(n => affine(n), compose)))
   }
 
-  if scan.finish() != expected { fail Mismatch { name: "scan" } }
+  check_answer("scan", scan.finish() == expected)
 }

@@ -1,29 +1,22 @@
 // Times scans with a limit, in many pieces and of large values. Each has 20 s of the processor's
 // time, which doesn't depend on what else the machine is running.
 import splitjobs { Range, Scan, range }
-import unix { Process }
+import ./helpers { Problem, add_counts, check_answer, usage }
 
 const size = 100_000_000
 const frame_count = 4000
 const bins = 65_536
 
-type Problem = wrong_answer(Text) | too_slow(Text)
-
-fn time_used() -> Duration {
-  :ok(user, system, _) = Process.resource_usage() else panic("a process can measure itself")
-  Duration.from_ms((user + system) / 1000)
-}
-
 // Calls `request` until it says that the run is finished, and fails as soon as that's too late.
 fn time<E>(name: Str, request: fn() -> Bool fails E) {
-  began = time_used()
+  began = usage().time
   var requests = 0
   while not request() {
     requests += 1
-    if requests % 100 == 0 and time_used() - began > 20s { break }
+    if requests % 100 == 0 and usage().time - began > 20s { break }
   }
 
-  took = time_used() - began
+  took = usage().time - began
   Console.print("{name}: {took}")
   if took > 20s { fail Problem.too_slow(name) }
 }
@@ -39,15 +32,10 @@ fn sum_in_a_million_pieces(name: Str, limit: Int, first: Int?) {
     run.is_finished()
   })
 
-  if run.values_taken != size or last != 4_999_999_950_000_000 { fail Problem.wrong_answer(name) }
+  check_answer(name, run.values_taken == size and last == 4_999_999_950_000_000)
 }
 
 fn frame(number: Int) -> List<Int>? { List.filled(bins, number % 2) }
-
-fn add_counts(take left: List<Int>, right: List<Int>) -> List<Int> {
-  for bin, count in right { left[bin] += count }
-  left
-}
 
 // Runs one job of each request, which is its last, or else its first.
 fn running_histograms(name: Str, runs_last: Bool) {
@@ -60,9 +48,7 @@ fn running_histograms(name: Str, runs_last: Bool) {
     run.is_finished()
   })
 
-  if run.values_taken != frame_count or last != List.filled(bins, 2000) {
-    fail Problem.wrong_answer(name)
-  }
+  check_answer(name, run.values_taken == frame_count and last == List.filled(bins, 2000))
 }
 
 fn main() {

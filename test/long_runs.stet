@@ -3,15 +3,10 @@
 import bytes
 import json
 import splitjobs { Checkpoint, Collection, Range, Reduction, Scan, range }
+import ./helpers { Problem, add_counts, check_answer }
 
 const size = 1_000_000
 const bins = 65_536
-
-data Mismatch { name: Text }
-
-fn check(name: Str, holds: Bool) {
-  if not holds { fail Mismatch { name } }
-}
 
 // In order, each take has more taken pieces behind it. In reverse, it has more that are waiting.
 fn collect(is_reversed: Bool) {
@@ -21,10 +16,13 @@ fn collect(is_reversed: Bool) {
   for turn, job in jobs {
     run.accept(job.run(n => some(n)))
     taken.append(run.take_ready())
-    check("progress", run.progress().jobs_done == turn + 1 and run.values_taken == taken.size)
+    check_answer(
+      "progress",
+      run.progress().jobs_done == turn + 1 and run.values_taken == taken.size,
+    )
   }
 
-  check("collection", taken == List.filled_by(size, n => n) and run.finish().is_empty())
+  check_answer("collection", taken == List.filled_by(size, n => n) and run.finish().is_empty())
 }
 
 // A request only looks at the jobs that it returns.
@@ -36,7 +34,10 @@ fn collect_with_a_limit() {
     taken.append(run.take_ready())
   }
 
-  check("limited collection", taken == List.filled_by(size, n => n) and run.finish().is_empty())
+  check_answer(
+    "limited collection",
+    taken == List.filled_by(size, n => n) and run.finish().is_empty(),
+  )
 }
 
 fn scan_with_a_restart() {
@@ -52,12 +53,10 @@ fn scan_with_a_restart() {
     run = Scan.resume("sums", range(0, size), :piece_size(1), saved)
   }
 
-  check("scan", taken == List.filled_by(size + 1, n => n * (n - 1) / 2) and run.finish().is_empty())
-}
-
-fn add_counts(take left: List<Int>, right: List<Int>) -> List<Int> {
-  for bin in 0..bins { left[bin] += right[bin] }
-  left
+  check_answer(
+    "scan",
+    taken == List.filled_by(size + 1, n => n * (n - 1) / 2) and run.finish().is_empty(),
+  )
 }
 
 // Each count takes one byte, so this is as small as the last result can be.
@@ -73,7 +72,8 @@ fn save_a_histogram() {
 
   saved_size = bytes.encode(run.checkpoint()).size
   Console.print("histogram: last result {last_size} bytes, checkpoint {saved_size} bytes")
-  check("checkpoint's size", run.is_finished() and saved_size < 2 * last_size)
+  check_answer("histogram", run.is_finished())
+  if saved_size >= 2 * last_size { fail Problem.too_large("the histogram's checkpoint") }
 }
 
 fn main() {
