@@ -180,4 +180,4 @@ Of panics:
 
 Nothing checks that `combine` is associative, that a fold's functions meet its conditions, or that a worker's result is the right value for its job.
 
-bench/main.stet times each kind of run against a plain loop, on 50 million items. On four cores, a sum or a histogram was three to four times as fast as the loop. A filter or a scan with cheap functions is limited by memory, and only beat the loop with `finish_in_parts`. Coordination costs under a microsecond for each job that you're given, apart from copying large values. With a limit, test/limited_scans.stet scans 100 million integers in a million pieces in under 2 s.
+bench/main.stet times each kind of run against a plain loop, on 50 million items. On four cores, a sum or a histogram was three to four times as fast as the loop. A filter or a scan with cheap functions is limited by memory, and only beat the loop with `finish_in_parts`. Coordination costs under a microsecond for each job that you're given, apart from copying large values. With a limit, test/time_large_limited_runs.stet scans 100 million integers in a million pieces in under 2 s.

@@ -25,22 +25,7 @@ fn collect(is_reversed: Bool) {
   check_answer("collection", taken == List.filled_by(size, n => n) and run.finish().is_empty())
 }
 
-// A request only looks at the jobs that it returns.
-fn collect_with_a_limit() {
-  var run = Collection<Range, Int>.new("numbers", range(0, size), :piece_size(1))
-  var taken = List<Int>()
-  while run.jobs(limit: 8).last() is some(job) {
-    run.accept(job.run(n => some(n)))
-    taken.append(run.take_ready())
-  }
-
-  check_answer(
-    "limited collection",
-    taken == List.filled_by(size, n => n) and run.finish().is_empty(),
-  )
-}
-
-fn scan_with_a_restart() {
+fn scan_and_resume() {
   var run = Scan<Range, Int>.new("sums", range(0, size), :piece_size(1), start: 0)
   var pending = run.jobs().reversed(), taken = List<Int>()
   while pending.pop() is some(job) {
@@ -79,7 +64,6 @@ fn save_a_histogram() {
 fn main() {
   collect(is_reversed: false)
   collect(is_reversed: true)
-  collect_with_a_limit()
-  scan_with_a_restart()
+  scan_and_resume()
   save_a_histogram()
 }
