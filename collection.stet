@@ -59,23 +59,8 @@ pub fn Collection.jobs(
   limit: Positive? = none,
   first: Positive? = none,
 ) -> List<CollectJob<S>> {
-  claim are_in_order(result.map(job => job.id))
-  claim result.all(job => @is_due_job(job) and is_allowed(@board, limit, job.id.number))
-  claim result.size <= (first else result.size)
-
-  // An allowed job is only left out if as many as were wanted come before it.
-  claim every step: Size {
-    if @board.is_due(step) and is_allowed(@board, limit, step) {
-      result.any(job => job.id.number == step)
-        or (first == result.size and result.all(job => job.id.number < step))
-    }
-  }
-
-  // A limit can only leave an unfinished run without a job while there's a piece to take.
-  claim if limit is none or not @board.has_result(@board.next_part()) {
-    result.is_empty() == @is_finished()
-  }
-
+  claim are_requested_jobs(result.map(job => job.id), @board, limit, first)
+  claim result.all(job => @is_due_job(job))
   claim never panics
 
   @board.due_steps(limit, first).map(step => @job(step))
@@ -161,15 +146,6 @@ pub fn CollectJob.run<S: Splittable, A: Owned, E>(
   var values = List<A>()
   @piece.each(item => if select(item) is some(value) { values.push(value) })
   JobResult { id: @id, value: values }
-}
-
-fn concatenated<A: Owned>(take parts: List<List<A>>) -> List<A> {
-  claim identical(result, (old parts).flat_map(part => part))
-
-  var whole = List<A>()
-  whole.reserve(parts.sum(part => part.size))
-  for part in take parts { whole.append(part) }
-  whole
 }
 
 // The job is one of this run's that's due, and it holds its own piece.

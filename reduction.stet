@@ -54,12 +54,8 @@ pub fn Reduction.checkpoint(self) -> Checkpoint<A> {
 // Returns each job that has been released and has no result yet. It changes nothing, so it also
 // makes the jobs again if a worker lost them.
 pub fn Reduction.jobs(self) -> List<ReduceJob<S, A>> {
-  claim are_in_order(result.map(job => job.id)) and result.all(job => @is_due_job(job))
-  claim every step: Size {
-    if @board.is_due(step) { result.any(job => job.id.number == step) }
-  }
-
-  claim result.is_empty() == @is_finished()
+  claim are_requested_jobs(result.map(job => job.id), @board, limit: none, first: none)
+  claim result.all(job => @is_due_job(job))
   claim never panics
 
   @board.due_steps().map(step => @job(step))
@@ -80,18 +76,9 @@ pub fn Reduction.accept(edit self, take done: JobResult<Total<A>>) -> List<Reduc
   }
 
   claim identical(@pieces, old @pieces)
+  claim if succeeds { are_released_jobs(result.map(job => job.id), before, @board) }
+  claim if succeeds { result.all(job => @is_due_job(job)) }
   claim never panics
-
-  // It returns each job that has just become due, once, and no other.
-  claim if succeeds {
-    are_in_order(result.map(job => job.id))
-      and result.all(job => @is_due_job(job) and not before.is_due(job.id.number))
-      and every next: Size {
-        if @board.is_due(next) and not before.is_due(next) {
-          result.any(job => job.id.number == next)
-        }
-      }
-  }
 
   step = @board.due_step_for(done.id)
   released = @board.record(step, take done.value)

@@ -125,23 +125,8 @@ pub fn Scan.checkpoint(self) -> Checkpoint<A> {
 // the first `limit` pieces that haven't been taken, and still returns all other jobs. With `first`,
 // it returns only that many, from the front, and doesn't spend time on making the rest.
 pub fn Scan.jobs(self, limit: Positive? = none, first: Positive? = none) -> List<ScanJob<S, A>> {
-  claim are_in_order(result.map(job => job.id))
-  claim result.all(job => @is_due_job(job) and is_allowed(@board, limit, job.id.number))
-  claim result.size <= (first else result.size)
-
-  // An allowed job is only left out if as many as were wanted come before it.
-  claim every step: Size {
-    if @board.is_due(step) and is_allowed(@board, limit, step) {
-      result.any(job => job.id.number == step)
-        or (first == result.size and result.all(job => job.id.number < step))
-    }
-  }
-
-  // A limit can only leave an unfinished run without a job while there's a piece to take.
-  claim if limit is none or not @board.has_result(@board.next_part()) {
-    result.is_empty() == @is_finished()
-  }
-
+  claim are_requested_jobs(result.map(job => job.id), @board, limit, first)
+  claim result.all(job => @is_due_job(job))
   claim never panics
 
   @board.due_steps(limit, first).map(step => @job(step))
@@ -166,18 +151,9 @@ pub fn Scan.accept(edit self, take done: JobResult<ScanValue<A>>) -> List<ScanJo
 
   claim identical(@pieces, old @pieces) and @values_taken == old @values_taken
   claim identical(@start, old @start) or (old @start is :taken(_) and @start is :spent)
+  claim if succeeds { are_released_jobs(result.map(job => job.id), before, @board) }
+  claim if succeeds { result.all(job => @is_due_job(job)) }
   claim never panics
-
-  // It returns each job that has just become due, once, and no other.
-  claim if succeeds {
-    are_in_order(result.map(job => job.id))
-      and result.all(job => @is_due_job(job) and not before.is_due(job.id.number))
-      and every next: Size {
-        if @board.is_due(next) and not before.is_due(next) {
-          result.any(job => job.id.number == next)
-        }
-      }
-  }
 
   step = @board.due_step_for(done.id)
 

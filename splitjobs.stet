@@ -3,7 +3,7 @@
 
 pub module
 
-part sources, splitting, totals, checkpoints, reduction, collection, scan
+part sources, splitting, totals, checkpoints, promises, reduction, collection, scan
 
 import bytes { Bytes }
 import json { Json }
@@ -23,17 +23,12 @@ pub data JobResult<V> { id: JobId, value: V }
 pub JobResult<V: Json> is Json
 pub JobResult<V: Bytes<For>> is Bytes
 
-// No job is listed twice.
-spec fn are_in_order(ids: [JobId]) -> Bool {
-  every later in 0..ids.size {
-    every earlier in 0..later { ids[earlier].number < ids[later].number }
-  }
-}
+// Joins the lists of a collection's or a scan's pieces.
+fn concatenated<A: Owned>(take parts: List<List<A>>) -> List<A> {
+  claim identical(result, (old parts).flat_map(part => part))
 
-// A limit only leaves out a job that lists a piece, and only if that piece isn't among the first
-// `limit` that haven't been taken.
-spec fn is_allowed<V: Owned>(board: Board<V>, limit: Int?, number: Int) -> Bool {
-  if limit is some(pieces) and board.plan.steps.get(number)?.work is some(:list(piece, _)) {
-    board.parts_taken <= piece < board.parts_taken + pieces
-  }
+  var whole = List<A>()
+  whole.reserve(parts.sum(part => part.size))
+  for part in take parts { whole.append(part) }
+  whole
 }
