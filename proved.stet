@@ -8,7 +8,10 @@
 // halve their work at each level, and taking or finishing adds up the sizes of the answer's parts.
 // A histogram's law leaves panics out, since its own functions add with a guard.
 
-part proofs/steps
+part proofs/associativity
+part proofs/collections
+part proofs/reductions
+part proofs/scans
 part proofs/rounds
 part proofs/workers
 part proofs/resuming

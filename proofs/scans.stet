@@ -1,23 +1,7 @@
-// Why the laws hold. Each step of a plan stands for some neighboring pieces, and every result
-// that's held, or that a released job would give, is what a sequential pass over those pieces
-// gives.
+// Why a scan's answer is right. Each step of its plan stands for some neighboring pieces, and every
+// result that's held, or that a released job would give, is what a sequential pass gives for them.
 
 part of proved
-
-spec fn joined(left: Total<Int>, right: Total<Int>) -> Total<Int> {
-  :of(earlier) = left else return right
-  :of(later) = right else return left
-  :of(Functions.combine(earlier, later))
-}
-
-// This is where associativity is needed.
-proof fn passes_join(before: Total<Int>, front: [Int], back: [Int]) {
-  require is_associative()
-  claim joined(sequential_total(before, front), sequential_total(:empty, back))
-    == sequential_total(before, front + back)
-
-  if back.size > 0 { passes_join(before, front, back[..back.size - 1]) }
-}
 
 // The sequential total of some neighboring pieces. A scan's start belongs to the first piece.
 spec fn span_total<S: Splittable of Int>(
@@ -57,81 +41,6 @@ spec fn is_total_of<S: Splittable of Int>(
 ) -> Bool {
   step.start <= step.end <= pieces.size and total == span_total(start, pieces, step.start, step.end)
 }
-
-// Reductions
-
-spec fn is_right_total<W: Worker>(
-  worker: W,
-  total: Total<W.Value>,
-  pieces: [W.Source],
-  step: Step,
-) -> Bool {
-  step.start <= step.end <= pieces.size
-    and worker.is_right(total, contents_of(pieces[step.start..step.end]))
-}
-
-spec fn has_right_totals<W: Worker>(worker: W, run: Reduction<W.Source, W.Value>) -> Bool {
-  every number, step in run.board.plan.steps {
-    if run.board.held(number) is some(total) { is_right_total(worker, total, run.pieces, step) }
-  }
-}
-
-// The job holds its step's piece, or the right totals for its step's inputs.
-spec fn is_right_reduce_job<W: Worker>(
-  worker: W,
-  run: Reduction<W.Source, W.Value>,
-  job: ReduceJob<W.Source, W.Value>,
-) -> Bool {
-  steps = run.board.plan.steps
-  step = steps.get(job.id.number) else return false
-  match job.work {
-    :total(given) => step.work is :total(piece) and identical(given, run.pieces[piece])
-    :combine(earlier, later) => step.work is :combine(left, right)
-      and is_right_total(worker, earlier, run.pieces, steps[left])
-      and is_right_total(worker, later, run.pieces, steps[right])
-  }
-}
-
-// Only the proof reads `run`. The job is run without it, as on a worker.
-fn run_reduce_job<W: Worker>(
-  worker: W,
-  run: Reduction<W.Source, W.Value>,
-  job: ReduceJob<W.Source, W.Value>,
-) -> JobResult<Total<W.Value>> {
-  spec steps = run.board.plan.steps
-
-  claim result.id == job.id
-  claim if is_right_reduce_job(worker, run, job) {
-    is_right_total(worker, result.value, run.pieces, steps[job.id.number])
-  }
-
-  spec sides = sides_of(run.pieces, steps, job.id.number)
-  proof if is_right_reduce_job(worker, run, job) {
-    step = steps[job.id.number]
-    prove contents_of(run.pieces[step.start..step.end])
-      == if job.work is :total(piece) {
-        piece.contents()
-      } else {
-        contents_of(sides.front) + contents_of(sides.back)
-      }
-  }
-
-  work_on(worker, job, proof_only(sides))
-}
-
-// The pieces on each side of a step that combines two totals. Any other step has none.
-spec fn sides_of<S: Splittable of Int>(pieces: [S], steps: [Step], number: Int) -> Sides<S> {
-  if steps.get(number) is some(step)
-      and step.work is :combine(left, _)
-      and steps.get(left) is some(left_step)
-      and step.start <= left_step.end <= step.end <= pieces.size {
-    Sides { front: pieces[step.start..left_step.end], back: pieces[left_step.end..step.end] }
-  } else {
-    Sides { front: [], back: [] }
-  }
-}
-
-// Scans
 
 fn run_scan_job<S: Splittable of Int>(job: ScanJob<S, Int>) -> JobResult<ScanValue<Int>> {
   claim result.id == job.id
@@ -270,79 +179,6 @@ fn finish_scan<S: Splittable of Int>(start: Total<Int>, run: Scan<S, Int>) -> Li
   proof if run.finish_in_parts() returns parts and has_right_values(start, run) {
     lead = run.start.ready_values().size
     piece_scans_join(start, run.pieces, run.board.parts_taken, parts[lead..])
-  }
-
-  run.finish()
-}
-
-// Collections
-
-fn run_collect_job<S: Splittable of Int>(job: CollectJob<S>) -> JobResult<List<Int>> {
-  claim result.id == job.id and result.value == sequential_values(job.piece.contents())
-
-  job.run(Functions.select)
-}
-
-spec fn has_right_lists<S: Splittable of Int>(run: Collection<S, Int>) -> Bool {
-  every number, piece in run.pieces {
-    if run.board.held(number) is some(values) { values == sequential_values(piece.contents()) }
-  }
-}
-
-proof fn values_continue(front: [Int], back: [Int]) {
-  claim sequential_values(front + back) == sequential_values(front) + sequential_values(back)
-
-  if back.size > 0 { values_continue(front, back[..back.size - 1]) }
-}
-
-proof fn piece_values_join<S: Splittable of Int>(pieces: [S], from: Int, parts: [List<Int>]) {
-  require 0 <= from and from + parts.size <= pieces.size
-  require every at, part in parts { part == sequential_values(pieces[from + at].contents()) }
-  claim sequential_values(contents_of(pieces[..from])) + parts.flat_map(part => part)
-    == sequential_values(contents_of(pieces[..from + parts.size]))
-
-  if parts.size > 0 {
-    last = from + parts.size - 1
-    piece_values_join(pieces, from, parts[..parts.size - 1])
-    values_continue(contents_of(pieces[..last]), pieces[last].contents())
-  }
-}
-
-// The part of the sequential answer that belongs to the pieces that have been taken.
-spec fn taken_values<S: Splittable of Int>(run: Collection<S, Int>) -> [Int] {
-  sequential_values(contents_of(run.pieces[..run.board.parts_taken]))
-}
-
-fn take_values<S: Splittable of Int>(edit run: Collection<S, Int>) -> List<Int> {
-  spec before = old run
-
-  proved require run.values_taken <= max_values_taken
-  claim identical(run.pieces, before.pieces) and run.board.run == before.board.run
-  claim run.values_taken == before.values_taken + result.size
-  claim if has_right_lists(before) {
-    has_right_lists(run) and taken_values(before) + result == taken_values(run)
-  }
-
-  values = run.take_ready()
-  proof if has_right_lists(before) {
-    piece_values_join(
-      run.pieces,
-      before.board.parts_taken,
-      before.lists_until(run.board.parts_taken),
-    )
-  }
-
-  values
-}
-
-fn finish_collection<S: Splittable of Int>(run: Collection<S, Int>) -> List<Int> {
-  claim succeeds == run.board.is_complete()
-  claim if succeeds and has_right_lists(run) {
-    taken_values(run) + result == sequential_values(contents_of(run.pieces))
-  }
-
-  proof if run.finish_in_parts() returns parts and has_right_lists(run) {
-    piece_values_join(run.pieces, run.board.parts_taken, parts)
   }
 
   run.finish()
