@@ -8,15 +8,22 @@
 // halve their work at each level, and taking or finishing adds up the sizes of the answer's parts.
 // A histogram's law leaves panics out, since its own functions add with a guard.
 
-part proofs/associativity
-part proofs/collections
-part proofs/reductions
-part proofs/scans
-part proofs/rounds
-part proofs/workers
+// What the laws are stated in, and which types they're proved for.
+part proofs/models
+part proofs/instances
+
+// The laws about checkpoints and limits.
 part proofs/resuming
 part proofs/any_checkpoint
 part proofs/limits
+
+// Why the laws below hold.
+part proofs/associativity
+part proofs/collections
+part proofs/reductions
+part proofs/workers
+part proofs/scans
+part proofs/rounds
 
 import ./board { Board, saved_alike }
 import ./engine/plan { Plan, Step }
@@ -24,26 +31,6 @@ import ./splitjobs { Items, JobResult, Policy, Range, Splittable, Total, content
 import ./splitjobs { BadCheckpoint, Checkpoint, Positive, max_values_taken, run_id }
 import ./splitjobs { CollectJob, Collection, ReduceJob, ReduceWork, Reduction }
 import ./splitjobs { Scan, ScanJob, ScanValue, ScanWork }
-
-// The user's functions. A proof knows nothing of a pure operation, except that it gives the same
-// result for the same arguments, so the laws hold whatever these do.
-pub port Functions {
-  select(item: Int) pure -> Int?
-  combine(left: Int, right: Int) pure -> Int
-  bin(item: Int) pure -> u8
-}
-
-pub type Histogram = [Int; 256]
-
-// A fold's total is a list here, since `fold` is for totals that are large beside one item.
-pub type Tally = List<Int>
-
-// The user's functions for a fold. `added` is what `add` leaves in a total.
-pub port Folding {
-  empty() pure -> Tally
-  added(tally: Tally, item: Int) pure -> Tally
-  combine(left: Tally, right: Tally) pure -> Tally
-}
 
 // What can happen next in a run whose results hold values of type V.
 pub type Move<V> =
@@ -64,77 +51,6 @@ pub data Setup<S> { name: Text, source: S, policy: Policy }
 
 // A kind of coordinator, and the value of a result that it's offered.
 pub type Kind = collection(List<Int>) | reduction(Total<Int>) | scan(ScanValue<Int>)
-
-spec fn is_associative() -> Bool {
-  every a: Int {
-    every b: Int {
-      every c: Int {
-        Functions.combine(Functions.combine(a, b), c)
-          == Functions.combine(a, Functions.combine(b, c))
-      }
-    }
-  }
-}
-
-// What `fold` asks of its functions. Combining with `empty` changes nothing, and adding an item
-// gives the same before a combination as after it.
-spec fn meets_fold_conditions() -> Bool {
-  every left: Tally {
-    Folding.combine(left, Folding.empty()) == left and every right: Tally {
-      every item: Int {
-        Folding.combine(left, Folding.added(right, item))
-          == Folding.added(Folding.combine(left, right), item)
-      }
-    }
-  }
-}
-
-// The total after one sequential pass over the items, which carries on from `before`.
-spec fn sequential_total(before: Total<Int>, items: [Int]) -> Total<Int> {
-  item = items.last() else return before
-  so_far = sequential_total(before, items[..items.size - 1])
-  value = Functions.select(item) else return so_far
-  :of(if so_far is :of(earlier) { Functions.combine(earlier, value) } else { value })
-}
-
-// The totals that the same pass has after each item that isn't filtered out.
-spec fn sequential_scan(before: Total<Int>, items: [Int]) -> [Int] {
-  claim sequential_total(before, items)
-    == if result.last() is some(latest) { :of(latest) } else { before }
-
-  item = items.last() else return []
-  so_far = sequential_scan(before, items[..items.size - 1])
-  if Functions.select(item) is not none and sequential_total(before, items) is :of(total) {
-    so_far + [total]
-  } else {
-    so_far
-  }
-}
-
-spec fn sequential_values(items: [Int]) -> [Int] {
-  item = items.last() else return []
-  so_far = sequential_values(items[..items.size - 1])
-  if Functions.select(item) is some(value) { so_far + [value] } else { so_far }
-}
-
-spec fn sequential_fold(items: [Int]) -> Tally {
-  item = items.last() else return Folding.empty()
-  Folding.added(sequential_fold(items[..items.size - 1]), item)
-}
-
-spec fn is_histogram_of(counts: Histogram, items: [Int]) -> Bool {
-  every bin in 0..256 {
-    counts[bin] == items.count(item => Functions.bin(item) == bin)
-  }
-}
-
-fn as_total(value: Int?) -> Total<Int> {
-  if value is some(number) { :of(number) } else { :empty }
-}
-
-spec fn listed(total: Total<Int>) -> [Int] {
-  if total is :of(value) { [value] } else { [] }
-}
 
 // A reduction's answer is that of one sequential pass.
 fn reduce<S: Splittable of Int>(source: S, policy: Policy, moves: [ReduceMove]) -> Int? {
@@ -341,59 +257,4 @@ fn restart<S: Splittable of Int>(kind: Kind, before: Setup<S>, now: Setup<S>, st
   }
 
   true
-}
-
-// A generic law is only proved for the types that it's called with.
-
-pub fn reduce_range(source: Range, policy: Policy, moves: [ReduceMove]) -> Int? {
-  reduce(source, policy, moves)
-}
-
-pub fn reduce_list(source: Items<Int>, policy: Policy, moves: [ReduceMove]) -> Int? {
-  reduce(source, policy, moves)
-}
-
-pub fn fold_range(source: Range, policy: Policy, moves: [FoldMove]) -> Tally? {
-  fold(source, policy, moves)
-}
-
-pub fn fold_list(source: Items<Int>, policy: Policy, moves: [FoldMove]) -> Tally? {
-  fold(source, policy, moves)
-}
-
-pub fn histogram_of_range(source: Range, policy: Policy, moves: [HistogramMove]) -> Histogram? {
-  histogram(source, policy, moves)
-}
-
-pub fn histogram_of_list(source: Items<Int>, policy: Policy, moves: [HistogramMove]) -> Histogram? {
-  histogram(source, policy, moves)
-}
-
-pub fn scan_range(source: Range, policy: Policy, start: Int?, moves: [ScanMove]) -> List<Int> {
-  scan(source, policy, start, moves)
-}
-
-pub fn scan_list(source: Items<Int>, policy: Policy, start: Int?, moves: [ScanMove]) -> List<Int> {
-  scan(source, policy, start, moves)
-}
-
-pub fn collect_range(source: Range, policy: Policy, moves: [CollectMove]) -> List<Int> {
-  collect(source, policy, moves)
-}
-
-pub fn collect_list(source: Items<Int>, policy: Policy, moves: [CollectMove]) -> List<Int> {
-  collect(source, policy, moves)
-}
-
-pub fn restart_range(kind: Kind, before: Setup<Range>, now: Setup<Range>, step: Size) -> Bool {
-  restart(kind, before, now, step)
-}
-
-pub fn restart_list(
-  kind: Kind,
-  before: Setup<Items<Int>>,
-  now: Setup<Items<Int>>,
-  step: Size,
-) -> Bool {
-  restart(kind, before, now, step)
 }

@@ -76,15 +76,3 @@ fn scan_from<S: Splittable of Int>(
   _ = run.finish()
   none
 }
-
-pub fn resume_range(setup: Setup<Range>, saved: Checkpoint<Int>, offers: [JobResult<Kind>]) {
-  _ = collect_from(setup, saved, offers)
-  _ = reduce_from(setup, saved, offers)
-  _ = scan_from(setup, saved, offers)
-}
-
-pub fn resume_list(setup: Setup<Items<Int>>, saved: Checkpoint<Int>, offers: [JobResult<Kind>]) {
-  _ = collect_from(setup, saved, offers)
-  _ = reduce_from(setup, saved, offers)
-  _ = scan_from(setup, saved, offers)
-}

@@ -94,13 +94,3 @@ proof fn few_lists_held<V: Owned>(board: Board<V>, limit: Positive, end: Int) {
 
   if end > 0 { few_lists_held(board, limit, end - 1) }
 }
-
-pub fn limit_range(setup: Setup<Range>, start: Int?, limit: Positive, moves: [LimitedMove]) {
-  _ = collect_within(setup, limit, moves)
-  _ = scan_within(setup, start, limit, moves)
-}
-
-pub fn limit_list(setup: Setup<Items<Int>>, start: Int?, limit: Positive, moves: [LimitedMove]) {
-  _ = collect_within(setup, limit, moves)
-  _ = scan_within(setup, start, limit, moves)
-}
