@@ -21,7 +21,7 @@ part proofs/limits
 part proofs/associativity
 part proofs/collections
 part proofs/reductions
-part proofs/workers
+part proofs/reducers
 part proofs/scans
 part proofs/rounds
 
@@ -88,31 +88,31 @@ fn histogram<S: Splittable of Int>(
   reduce_by(Counter<S> {}, source, policy, moves)
 }
 
-// The run behind the three laws above. The worker says how each job is run (proofs/workers.stet).
-fn reduce_by<W: Worker>(
-  worker: W,
-  source: W.Source,
+// The run behind the three laws above. The reducer says how each job is run (proofs/reducers.stet).
+fn reduce_by<R: Reducer>(
+  reducer: R,
+  source: R.Source,
   policy: Policy,
-  moves: [Move<Total<W.Value>>],
-) -> W.Value? {
+  moves: [Move<Total<R.Value>>],
+) -> R.Value? {
   claim succeeds
-    and worker.is_right(
+    and reducer.is_right(
       if result is some(answer) { :of(answer) } else { :empty },
       source.contents(),
     )
 
-  var run = Reduction<W.Source, W.Value>.new("run", source, policy)
+  var run = Reduction<R.Source, R.Value>.new("run", source, policy)
   var released = run.jobs()
   spec initial = run
   for move in moves {
     invariant identical(run.pieces, initial.pieces)
       and identical(run.board.plan, initial.board.plan)
-    invariant has_right_totals(worker, run)
-    invariant every job in released { is_right_reduce_job(worker, initial, job) }
+    invariant has_right_totals(reducer, run)
+    invariant every job in released { is_right_reduce_job(reducer, initial, job) }
 
     due = match move {
       :run(pick) => {
-        done = run_reduce_job(worker, run, released.get(pick) else continue)
+        done = run_reduce_job(reducer, run, released.get(pick) else continue)
         run.accept(done) catch _ { continue }
       }
       :ask_again(_, _) => run.jobs()
@@ -125,12 +125,12 @@ fn reduce_by<W: Worker>(
       }
     }
 
-    prove has_right_totals(worker, run)
-    prove every job in due { is_right_reduce_job(worker, initial, job) }
+    prove has_right_totals(reducer, run)
+    prove every job in due { is_right_reduce_job(reducer, initial, job) }
     released.append(due)
   }
 
-  reduce_in_rounds(worker, edit run)
+  reduce_in_rounds(reducer, edit run)
   run.finish()
 }
 
@@ -227,7 +227,12 @@ fn collect<S: Splittable of Int>(source: S, policy: Policy, moves: [CollectMove]
 // Returns whether a new coordinator accepts a result for one of an earlier one's jobs. If it does,
 // the run has the name that it had, and the source has as many items. And if it's the same source,
 // it's been cut into the same pieces, whatever the two policies were.
-fn restart<S: Splittable of Int>(kind: Kind, before: Setup<S>, now: Setup<S>, step: Size) -> Bool {
+fn accepts_late_result<S: Splittable of Int>(
+  kind: Kind,
+  before: Setup<S>,
+  now: Setup<S>,
+  step: Size,
+) -> Bool {
   claim if result { before.name == now.name }
   claim if result { before.source.contents().size == now.source.contents().size }
   claim if result and identical(before.source, now.source) {

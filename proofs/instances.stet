@@ -43,17 +43,17 @@ pub fn collect_list(source: Items<Int>, policy: Policy, moves: [CollectMove]) ->
   collect(source, policy, moves)
 }
 
-pub fn restart_range(kind: Kind, before: Setup<Range>, now: Setup<Range>, step: Size) -> Bool {
-  restart(kind, before, now, step)
+pub fn late_result_range(kind: Kind, before: Setup<Range>, now: Setup<Range>, step: Size) -> Bool {
+  accepts_late_result(kind, before, now, step)
 }
 
-pub fn restart_list(
+pub fn late_result_list(
   kind: Kind,
   before: Setup<Items<Int>>,
   now: Setup<Items<Int>>,
   step: Size,
 ) -> Bool {
-  restart(kind, before, now, step)
+  accepts_late_result(kind, before, now, step)
 }
 
 pub fn resume_range(setup: Setup<Range>, saved: Checkpoint<Int>, offers: [JobResult<Kind>]) {

@@ -4,11 +4,11 @@
 
 part of proved
 
-fn reduce_in_rounds<W: Worker>(worker: W, edit run: Reduction<W.Source, W.Value>) {
-  spec is_right = has_right_totals(worker, old run)
+fn reduce_in_rounds<R: Reducer>(reducer: R, edit run: Reduction<R.Source, R.Value>) {
+  spec is_right = has_right_totals(reducer, old run)
 
   claim succeeds and run.board.is_complete() and identical(run.pieces, old run.pieces)
-  claim if is_right { has_right_totals(worker, run) }
+  claim if is_right { has_right_totals(reducer, run) }
   claim terminates
 
   while not run.is_finished() {
@@ -17,15 +17,15 @@ fn reduce_in_rounds<W: Worker>(worker: W, edit run: Reduction<W.Source, W.Value>
     jobs = run.jobs()
     spec before = run
     prove every job in jobs {
-      if is_right { is_right_reduce_job(worker, before, job) }
+      if is_right { is_right_reduce_job(reducer, before, job) }
     }
 
     for at, job in jobs {
       invariant run.board.open_count == before.board.open_count - at
       invariant every later in at..jobs.size { run.board.is_due(jobs[later].id.number) }
-      invariant if is_right { has_right_totals(worker, run) }
+      invariant if is_right { has_right_totals(reducer, run) }
 
-      done = run_reduce_job(worker, run, job)
+      done = run_reduce_job(reducer, run, job)
       _ = run.accept(done)
     }
   }

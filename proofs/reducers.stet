@@ -5,7 +5,7 @@ part of proved
 // The pieces that a combination's two totals stand for.
 spec data Sides<S> { front: List<S>, back: List<S> }
 
-trait Worker: Owned + Copy {
+trait Reducer: Owned + Copy {
   type Source: Splittable of Int
   type Value: Owned + Copy
 
@@ -25,26 +25,26 @@ trait Worker: Owned + Copy {
 }
 
 // These claims aren't on the trait, where they'd have to hold for any source at all.
-fn work_on<W: Worker>(
-  worker: W,
-  job: ReduceJob<W.Source, W.Value>,
-  sides: ProofOnly<Sides<W.Source>>,
-) -> JobResult<Total<W.Value>> {
+fn run_by<R: Reducer>(
+  reducer: R,
+  job: ReduceJob<R.Source, R.Value>,
+  sides: ProofOnly<Sides<R.Source>>,
+) -> JobResult<Total<R.Value>> {
   claim result.id == job.id
-  claim if job.work is :total(piece) { worker.is_right(result.value, piece.contents()) }
+  claim if job.work is :total(piece) { reducer.is_right(result.value, piece.contents()) }
   claim if job.work is :combine(left, right)
-      and worker.is_right(left, contents_of(sides.front))
-      and worker.is_right(right, contents_of(sides.back)) {
-    worker.is_right(result.value, contents_of(sides.front) + contents_of(sides.back))
+      and reducer.is_right(left, contents_of(sides.front))
+      and reducer.is_right(right, contents_of(sides.back)) {
+    reducer.is_right(result.value, contents_of(sides.front) + contents_of(sides.back))
   }
 
-  worker.run(job, sides)
+  reducer.run(job, sides)
 }
 
 // Runs jobs by `run`.
 type Combiner<S> {}
 
-Combiner<S: Splittable of Int> is Worker {
+Combiner<S: Splittable of Int> is Reducer {
   Source = S
   Value = Int
 
@@ -64,7 +64,7 @@ Combiner<S: Splittable of Int> is Worker {
 // Runs jobs by `fold`.
 type Folder<S> {}
 
-Folder<S: Splittable of Int> is Worker {
+Folder<S: Splittable of Int> is Reducer {
   Source = S
   Value = Tally
 
@@ -96,7 +96,7 @@ proof fn folds_join(front: [Int], back: [Int]) {
 // Builds a histogram by `fold`, with real functions that count in place, as the demo's do.
 type Counter<S> {}
 
-Counter<S: Splittable of Int> is Worker {
+Counter<S: Splittable of Int> is Reducer {
   Source = S
   Value = Histogram
 

@@ -1,9 +1,9 @@
-// A coordinator that's started again keeps its run's name, and may still be sent the results of the
-// earlier one's jobs.
+// A new coordinator that has an earlier one's name may still be sent the results of that one's
+// jobs.
 import splitjobs { Collection, Policy, Range, Reduction, Scan, range }
 import ./helpers { Erratic, add, joined, listed, running_joins }
 
-test "a late result is refused after a restart with more pieces" {
+test "a late result is refused by a new run in more pieces" {
   late = Reduction<Range, Int>.new("sum", range(0, 100), :pieces(2)).jobs()[0].run(n => n, add)
   var sum = Reduction<Range, Int>.new("sum", range(0, 100), :pieces(4))
   expect sum.accept(late) fails :unknown
