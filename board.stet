@@ -132,6 +132,8 @@ internal fn Board.due_steps(self, limit: Int? = none, first: Int? = none) -> Lis
   parts_left = @plan.answer_count - @parts_taken
   end = @next_part() + min(limit else parts_left, parts_left)
 
+  // A `while` would be plainer, but a user's release with `must terminate` couldn't show that it
+  // ends.
   var steps = List<Size>(), start: Size = 0
   for count in 0..(first else end) {
     invariant count <= start <= end and steps.size == count and start == (steps.last() else -1) + 1

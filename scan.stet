@@ -38,6 +38,9 @@ fn ScanStart.total<A: Owned + Copy>(self) -> Total<A> {
 
 // A start is taken before any piece is, and is then kept for just as long as a job needs it.
 fn ScanStart.agrees_with<A: Owned>(self, board: Board<ScanValue<A>>) -> Bool {
+  // The count is always at least 1, but `needs_start` has to know that, and this can't say so in a
+  // `proved require`. Scan's claim calls it, and otherwise only `resume` does. So in a program that
+  // never resumes, the requirement wouldn't be confirmed, and the release would fail.
   board.plan.answer_count >= 1 and match self {
     :absent => true
     :ready(_) => board.parts_taken == 0

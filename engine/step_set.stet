@@ -77,6 +77,8 @@ pub fn StepSet.first_from(self, start: Size) -> Size? {
 
 // Returns the lowest of the steps that a flag stands for.
 fn StepSet.first_under(self, top: Size, flag: Size) -> Size {
+  // This spells out `is_set`. If the requirement called ordinary code, a user's release with
+  // `must not panic` couldn't use the board's claims, and would fail.
   proved require top < @levels.size and flag < @levels[top].size and @levels[top][flag]
   claim result >= span_start(top, flag) and @has(result)
   claim @has_none(span_start(top, flag), result)
